@@ -1,0 +1,20 @@
+# Notes
+
+## Open questions about the spec
+- **How do several timings become one prediction?** The spec doesn't say. The median is used, since
+  it ignores one freak run and doesn't depend on the timings' order. So a newer timing counts no
+  more than an older one, and the caller decides which are recent.
+- **How long is a test with no timings?** It's taken to be as long as the median test that has some.
+- **May a test be in two chains?** It's allowed. Both orders are kept, on one shard, and chains that
+  contradict each other are refused.
+- **How much must another worker save to "help"?** Any saving counts, and its size is printed.
+
+## Rules that must always hold
+1. Every test of mine runs exactly once, even a new one with no timings.
+2. Tests that I chained run on the same worker, in the order that I gave.
+3. A shard's predicted time is its tests' times, plus each fixture that they need, counted once.
+4. Shuffling my input never changes the plan, so each worker can work out the same one for itself.
+5. I get one shard for each worker, and the build's time is the slowest shard's.
+6. If I'm told that another worker would help, asking for one more gives me the time I was promised.
+
+## Other rules
