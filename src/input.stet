@@ -1,0 +1,75 @@
+// The suite as its file describes it, and the one order that the planner sees it in.
+import json { Json }
+
+// The largest whole number that every JSON reader keeps exact. It's about 285,000 years.
+pub const max_ms = (1 << 53) - 1
+
+pub type Milliseconds = Int where 0 <= it <= max_ms
+
+// Names are printed one to a line, so a line break in one would look like two tests.
+pub type Name = Text where is_name(it), "must not be empty or contain a control character"
+
+fn is_name(text: Str) -> Bool {
+  not text.is_empty() and text.bytes.all(byte => byte >= ' ' and byte != 0x7f)
+}
+
+pub data Fixture { name: Name, setup_ms: Milliseconds }
+pub data Test { name: Name, timings_ms: List<Milliseconds> = [], fixtures: List<Name> = [] }
+
+// The names of tests that have to run on one worker, in this order.
+pub type Chain = List<Name>
+
+pub data Input { fixtures: List<Fixture> = [], tests: List<Test>, chains: List<Chain> = [] }
+
+pub Fixture is Ordered
+pub Test is Ordered
+pub Input is Json
+
+// Unknown fields are refused, because a misspelled "chains" would otherwise split a chain.
+pub fn parse(source: [u8]) -> Input { json.decode_strict<Input>(source) }
+
+// Sorts every list whose order has no meaning, which is all but the inside of a chain.
+pub fn Input.normalized(self) -> Input {
+  claim is_permutation(result.fixtures, @fixtures), is_permutation(result.chains, @chains)
+  claim is_permutation(result.tests, @tests.map(test => test.normalized()))
+
+  Input {
+    fixtures: @fixtures.sorted(),
+    tests: @tests.map(test => test.normalized()).sorted(),
+    chains: @chains.sorted(),
+  }
+}
+
+pub fn Test.normalized(self) -> Test {
+  Test { name: @name, timings_ms: @timings_ms.sorted(), fixtures: @fixtures.sorted() }
+}
+
+spec fn is_shuffled_test(a: Test, b: Test) -> Bool {
+  a.name == b.name
+    and is_permutation(a.timings_ms, b.timings_ms)
+    and is_permutation(a.fixtures, b.fixtures)
+}
+
+// True if `b` is `a` with its lists in other orders. `moved` has a's tests in b's order.
+pub spec fn is_shuffle(a: Input, b: Input, moved: [Test]) -> Bool {
+  is_permutation(a.fixtures, b.fixtures)
+    and is_permutation(a.chains, b.chains)
+    and is_permutation(a.tests, moved)
+    and moved.size == b.tests.size
+    and every at in 0..moved.size { is_shuffled_test(moved[at], b.tests[at]) }
+}
+
+pub proof fn normalizing_undoes_a_shuffle(a: Input, b: Input, moved: [Test]) {
+  require is_shuffle(a, b, moved)
+
+  claim identical(a.normalized(), b.normalized())
+
+  prove every at in 0..moved.size { identical(moved[at].normalized(), b.tests[at].normalized()) }
+  prove identical(moved.map(test => test.normalized()), b.tests.map(test => test.normalized()))
+  permutation_map(a.tests, moved, test => test.normalized())
+  prove is_permutation(a.normalized().tests, b.normalized().tests)
+  prove is_permutation(a.normalized().chains, b.normalized().chains)
+  permutation_sorted(a.normalized().fixtures, b.normalized().fixtures, (x, y) => x < y)
+  permutation_sorted(a.normalized().chains, b.normalized().chains, (x, y) => x < y)
+  permutation_sorted(a.normalized().tests, b.normalized().tests, (x, y) => x < y)
+}
