@@ -18,3 +18,7 @@
 6. If I'm told that another worker would help, asking for one more gives me the time I was promised.
 
 ## Other rules
+- A name can't be empty or contain an ASCII control character. Names are compared byte for byte.
+- The median of an even count of timings is halfway between the middle two, rounded up.
+- All the tests' predicted times and the fixtures' may add up to 2^53 - 1 ms, so that any JSON
+  reader keeps each number exact.

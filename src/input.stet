@@ -22,7 +22,6 @@ pub type Chain = List<Name>
 pub data Input { fixtures: List<Fixture> = [], tests: List<Test>, chains: List<Chain> = [] }
 
 pub Fixture is Ordered
-pub Test is Ordered
 pub Input is Json
 
 // Unknown fields are refused, because a misspelled "chains" would otherwise split a chain.
@@ -35,7 +34,7 @@ pub fn Input.normalized(self) -> Input {
 
   Input {
     fixtures: @fixtures.sorted(),
-    tests: @tests.map(test => test.normalized()).sorted(),
+    tests: sorted_by_name(@tests.map(test => test.normalized())),
     chains: @chains.sorted(),
   }
 }
@@ -43,6 +42,8 @@ pub fn Input.normalized(self) -> Input {
 pub fn Test.normalized(self) -> Test {
   Test { name: @name, timings_ms: @timings_ms.sorted(), fixtures: @fixtures.sorted() }
 }
+
+fn sorted_by_name(tests: [Test]) -> List<Test> { tests.sorted_by(test => test.name[..]) }
 
 spec fn is_shuffled_test(a: Test, b: Test) -> Bool {
   a.name == b.name
@@ -59,17 +60,44 @@ pub spec fn is_shuffle(a: Input, b: Input, moved: [Test]) -> Bool {
     and every at in 0..moved.size { is_shuffled_test(moved[at], b.tests[at]) }
 }
 
+// A suite that lists a test twice has no plan in any order, so it's left out.
 pub proof fn normalizing_undoes_a_shuffle(a: Input, b: Input, moved: [Test]) {
-  require is_shuffle(a, b, moved)
+  require is_shuffle(a, b, moved), a.tests.all_distinct(test => test.name)
 
   claim identical(a.normalized(), b.normalized())
 
   prove every at in 0..moved.size { identical(moved[at].normalized(), b.tests[at].normalized()) }
   prove identical(moved.map(test => test.normalized()), b.tests.map(test => test.normalized()))
+
   permutation_map(a.tests, moved, test => test.normalized())
-  prove is_permutation(a.normalized().tests, b.normalized().tests)
-  prove is_permutation(a.normalized().chains, b.normalized().chains)
-  permutation_sorted(a.normalized().fixtures, b.normalized().fixtures, (x, y) => x < y)
-  permutation_sorted(a.normalized().chains, b.normalized().chains, (x, y) => x < y)
-  permutation_sorted(a.normalized().tests, b.normalized().tests, (x, y) => x < y)
+  fixtures_sort_alike(a.fixtures, b.fixtures)
+  chains_sort_alike(a.chains, b.chains)
+  prove a.tests.map(test => test.normalized()).all_distinct(test => test.name)
+  tests_sort_alike(a.tests.map(test => test.normalized()), b.tests.map(test => test.normalized()))
+}
+
+proof fn fixtures_sort_alike(a: [Fixture], b: [Fixture]) {
+  require is_permutation(a, b)
+  claim identical(a.sorted(), b.sorted())
+}
+
+proof fn chains_sort_alike(a: [Chain], b: [Chain]) {
+  require is_permutation(a, b)
+  claim identical(a.sorted(), b.sorted())
+
+  spec sorted = b.sorted()
+  prove every at in 1..sorted.size {
+    sorted[at - 1] < sorted[at] or identical(sorted[at - 1], sorted[at])
+  } by {
+    chains_never_tie(sorted[at - 1], sorted[at])
+  }
+
+  permutation_sorted(a.sorted(), b.sorted(), (x, y) => x < y)
+}
+
+proof fn chains_never_tie(a: Chain, b: Chain) { claim a < b or b < a or identical(a, b) }
+
+proof fn tests_sort_alike(a: [Test], b: [Test]) {
+  require is_permutation(a, b), a.all_distinct(test => test.name)
+  claim identical(sorted_by_name(a), sorted_by_name(b))
 }

@@ -1,0 +1,98 @@
+// A suite that makes sense, with a predicted time for each test.
+import ./input { Fixture, Input, Milliseconds, Name }
+
+// What a new test is expected to take if no test in the suite has a timing.
+const fallback_ms = 1000
+
+pub data Test {
+  name: Name,
+  ms: Milliseconds,
+  is_new: Bool,  // It has no timings, so `ms` is a guess.
+  fixtures: List<Name>,
+}
+
+pub type Suite { pub readonly fixtures: List<Fixture>, pub readonly tests: List<Test> }
+  claim @tests.all_distinct(test => test.name)
+  claim @fixtures.all_distinct(fixture => fixture.name)
+
+pub type Problem =
+  | repeated_test(Name)
+  | repeated_fixture(Name)
+  | unknown_fixture(test: Name, fixture: Name)
+  | too_long
+
+pub fn Problem.message(self) -> Text {
+  match self {
+    :repeated_test(name) => "the test \"{name}\" is listed twice"
+    :repeated_fixture(name) => "the fixture \"{name}\" is listed twice"
+    :unknown_fixture(test, fixture) =>
+      "the test \"{test}\" needs the fixture \"{fixture}\", which isn't listed"
+    :too_long => "the tests and fixtures add up to more than {input.max_ms.with_commas()} ms"
+  }
+}
+
+pub fn Suite.new(given: Input) -> Suite {
+  claim if succeeds {
+    result.fixtures == given.fixtures and result.tests.size == given.tests.size
+  }
+
+  claim if succeeds {
+    every at, test in given.tests {
+      result.tests[at].name == test.name and result.tests[at].fixtures == test.fixtures
+    }
+  }
+
+  _ = distinct_names(given.tests.map(test => test.name)) catch Repeated { name } {
+    fail Problem.repeated_test(name)
+  }
+
+  fixture_names = distinct_names(given.fixtures.map(each => each.name)) catch Repeated { name } {
+    fail Problem.repeated_fixture(name)
+  }
+
+  for test in given.tests {
+    if test.fixtures.first_where(name => not fixture_names.has(name)) is some(unknown) {
+      fail Problem.unknown_fixture(test.name, unknown)
+    }
+  }
+
+  new_test_ms = median(given.tests.filter_map(test => median(test.timings_ms))) else fallback_ms
+  tests = given.tests.map(test => Test {
+    name: test.name,
+    ms: median(test.timings_ms) else new_test_ms,
+    is_new: test.timings_ms.is_empty(),
+    fixtures: test.fixtures,
+  })
+
+  // No shard can take longer than this, so no later sum for a shard can overflow.
+  serial_ms = tests.sum(test => i128(test.ms)) + given.fixtures.sum(each => i128(each.setup_ms))
+  if serial_ms > input.max_ms { fail Problem.too_long }
+
+  Suite { fixtures: given.fixtures, tests }
+}
+
+data Repeated { name: Name }
+
+fn distinct_names(names: [Name]) -> Set<Name> {
+  claim succeeds == names.all_distinct(name => name)
+
+  var seen = Set<Name>()
+  for at, name in names {
+    invariant every other: Name { seen.has(other) == names[..at].has(other) }
+    invariant names[..at].all_distinct(each => each)
+
+    if seen.has(name) { fail Repeated { name } }
+    seen.add(name)
+  }
+
+  seen
+}
+
+// Of an even count, this is halfway between the middle two, rounded up.
+fn median(timings: [Milliseconds]) -> Milliseconds? {
+  claim (result is none) == timings.is_empty()
+
+  if timings.is_empty() { return none }
+  sorted = timings.sorted()
+  (sorted[(sorted.size - 1) / 2] + sorted[sorted.size / 2] + 1) / 2
+}

@@ -1,0 +1,56 @@
+fn timed(name: Name, timings_ms: List<Milliseconds>) -> input.Test {
+  input.Test { name, timings_ms }
+}
+
+test "a test is predicted to take its median, so one freak run doesn't count" {
+  expect median([100, 60_000, 90]) == 100
+  expect median([7]) == 7
+  expect median([13, 10]) == 12
+  expect median([input.max_ms, input.max_ms]) == input.max_ms
+}
+
+test "no more than half of the timings are on either side of the median" (
+  timings: List<Milliseconds>,
+) {
+  middle = median(timings) else return
+  expect timings.count(ms => ms < middle) * 2 <= timings.size
+  expect timings.count(ms => ms > middle) * 2 <= timings.size
+}
+
+test "a new test is predicted to take as long as the median test" {
+  tests = [timed("a", [10, 10, 10, 10]), timed("b", [30]), timed("c", [900]), timed("new", [])]
+  suite = Suite(Input { tests: copy tests[..] })
+  expect suite.tests.map(test => (test.ms, test.is_new))
+    == [(10, false), (30, false), (900, false), (30, true)]
+}
+
+test "if no test has a timing, each is predicted to take a second" {
+  expect Suite(Input { tests: [timed("new", [])] }).tests[0].ms == 1000
+}
+
+test "a name that's listed twice is refused" {
+  expect Suite(Input {
+    tests: [timed("a", [1]), timed("b", []), timed("a", [2])],
+  }) fails Problem.repeated_test("a")
+
+  database = Fixture { name: "database", setup_ms: 5 }
+  expect Suite(Input { fixtures: [database, database], tests: [] }) fails Problem.repeated_fixture(
+    "database"
+  )
+}
+
+test "a fixture with no setup time listed is refused" {
+  expect Suite(Input {
+    tests: [input.Test { name: "a", fixtures: ["cache"] }],
+  }) fails Problem.unknown_fixture("a", "cache")
+}
+
+test "times that add up to too much are refused" {
+  expect Suite(Input { tests: [timed("a", [input.max_ms]), timed("b", [0])] }).tests.size == 2
+  expect Suite(Input {
+    tests: [timed("a", [input.max_ms]), timed("b", [1])],
+  }) fails Problem.too_long
+
+  many = List.filled_by(2000, at => timed("test {at}", [input.max_ms]))
+  expect Suite(Input { tests: many }) fails Problem.too_long
+}
