@@ -1,5 +1,6 @@
 // A suite that makes sense, with a predicted time for each test.
-import ./input { Fixture, Input, Milliseconds, Name }
+import ./chains
+import ./input { Chain, Fixture, Input, Milliseconds, Name }
 
 // What a new test is expected to take if no test in the suite has a timing.
 const fallback_ms = 1000
@@ -9,6 +10,7 @@ pub data Test {
   ms: Milliseconds,
   is_new: Bool,  // It has no timings, so `ms` is a guess.
   fixtures: List<Name>,
+  place: chains.Place,
 }
 
 pub type Suite { pub readonly fixtures: List<Fixture>, pub readonly tests: List<Test> }
@@ -42,9 +44,10 @@ pub fn Suite.new(given: Input) -> Suite {
     }
   }
 
-  _ = distinct_names(given.tests.map(test => test.name)) catch Repeated { name } {
-    fail Problem.repeated_test(name)
-  }
+  claim if succeeds { places_keep_chains(result.tests, given.chains) }
+
+  test_names = given.tests.map(test => test.name)
+  _ = distinct_names(test_names) catch Repeated { name } { fail Problem.repeated_test(name) }
 
   fixture_names = distinct_names(given.fixtures.map(each => each.name)) catch Repeated { name } {
     fail Problem.repeated_fixture(name)
@@ -56,12 +59,14 @@ pub fn Suite.new(given: Input) -> Suite {
     }
   }
 
+  places = chains.place_tests(test_names, given.chains)
   new_test_ms = median(given.tests.filter_map(test => median(test.timings_ms))) else fallback_ms
   tests = given.tests.map(test => Test {
     name: test.name,
     ms: median(test.timings_ms) else new_test_ms,
     is_new: test.timings_ms.is_empty(),
     fixtures: test.fixtures,
+    place: places[test.name],
   })
 
   // No shard can take longer than this, so no later sum for a shard can overflow.
@@ -69,6 +74,18 @@ pub fn Suite.new(given: Input) -> Suite {
   if serial_ms > input.max_ms { fail Problem.too_long }
 
   Suite { fixtures: given.fixtures, tests }
+}
+
+pub spec fn places_keep_chains(tests: [Test], all_chains: [Chain]) -> Bool {
+  every chain in all_chains {
+    every at in 1..chain.size {
+      every a in tests {
+        every b in tests {
+          if a.name == chain[at - 1] and b.name == chain[at] { a.place.is_before(b.place) }
+        }
+      }
+    }
+  }
 }
 
 data Repeated { name: Name }
