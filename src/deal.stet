@@ -1,0 +1,96 @@
+// Deals bundles to shards in one pass, sharing fixtures for as long as a shard has room.
+import ./workload { Bundle, Hand, Workload }
+
+// Puts bundles in the order to deal them. Those over `large_ms` go first, while there's still room
+// for them. The rest are grouped by their fixtures, in the order of each fixture's `rank`, and
+// those with none go last, to fill the gaps.
+pub fn arrange(
+  work: Workload,
+  bundles: [Size],
+  large_ms: Int,
+  rank: fn(Size) -> Int,
+) -> List<Size> {
+  claim is_permutation(result, bundles)
+
+  bundles.sorted_by(number => {
+    bundle = work.bundles[number]
+    if bundle.ms > large_ms { return (0, List<Int>(), -work.alone_ms(bundle)) }
+
+    // The last rank puts a set of fixtures before its prefixes, which can then join it for free.
+    ranks = bundle.fixtures.map(rank).sorted() + [Int.max_value()]
+    (1, ranks, -bundle.ms)
+  })
+}
+
+// Gives each bundle in `order` to one of `hand_count` hands, trying to keep them within
+// `target_ms`. A bundle that fits nowhere goes where it ends soonest, so every target gives a deal.
+pub fn deal(work: Workload, order: [Size], hand_count: Size, target_ms: Int) -> List<Hand> {
+  require hand_count >= 1
+  claim result.size == hand_count
+
+  var hands = List.filled(hand_count, Hand {})
+  var holders = Map<Size, List<Size>>()      // For each fixture, the hands that have paid for it.
+  var added_ms = List.filled(hand_count, 0)  // What this bundle would add to each hand.
+  for number in order {
+    bundle = work.bundles[number]
+    added_ms.fill(work.alone_ms(bundle))
+    for fixture in bundle.fixtures {
+      for holder in holders.get_or_insert(fixture, []) {
+        added_ms[holder] -= work.setup_ms[fixture]
+      }
+    }
+
+    chosen = choose_hand(bundle, hands, added_ms, target_ms)
+    hands[chosen].bundles.push(number)
+    hands[chosen].ms += added_ms[chosen]
+    if added_ms[chosen] > bundle.ms {
+      for fixture in bundle.fixtures { holders[fixture].push_unique(chosen) }
+    }
+  }
+
+  hands
+}
+
+fn choose_hand(bundle: Bundle, hands: [Hand], added_ms: [Int], target_ms: Int) -> Size {
+  var chosen = 0, least = preference(bundle, hands[0].ms, added_ms[0], target_ms)
+  for at in 1..hands.size {
+    candidate = preference(bundle, hands[at].ms, added_ms[at], target_ms)
+    if candidate < least { (chosen, least) = (at, candidate) }
+  }
+
+  chosen
+}
+
+// The hand with the least of these gets the bundle.
+fn preference(bundle: Bundle, hand_ms: Int, added_ms: Int, target_ms: Int) -> (Int, Int, Int) {
+  overrun_ms = max(hand_ms + added_ms - target_ms, 0)
+
+  // Filling the hands that have a fixture one by one leaves the others room for another fixture.
+  shares_all_setup = not bundle.fixtures.is_empty() and added_ms == bundle.ms
+  (overrun_ms, added_ms, if shares_all_setup { -hand_ms } else { hand_ms })
+}
+
+// The fastest of a few deals of the whole workload. A low target spreads the tests and repeats
+// their fixtures, and a high one does the opposite, so this bisects for the lowest that's met.
+pub fn first_deal(work: Workload, hand_count: Size) -> List<Hand> {
+  require hand_count >= 1
+  claim result.size == hand_count
+
+  everything = List.filled_by(work.bundles.size, number => Size(number))
+  floor_ms = work.floor_ms(hand_count)
+  longest_first = arrange(work, everything, large_ms: -1, fixture => fixture)
+  var best = deal(work, longest_first, hand_count, floor_ms)
+
+  by_fixtures = arrange(work, everything, large_ms: floor_ms / 4, fixture => fixture)
+  var low_ms = floor_ms, high_ms = workload.slowest_ms(best)
+  while (high_ms - low_ms) * 256 > high_ms {
+    target_ms = (low_ms + high_ms) / 2
+    hands = deal(work, by_fixtures, hand_count, target_ms)
+    ms = workload.slowest_ms(hands)
+    if ms > target_ms { low_ms = target_ms + 1 }
+    high_ms = min(high_ms, ms)
+    if ms < workload.slowest_ms(best) { best = hands }
+  }
+
+  best
+}
