@@ -22,3 +22,8 @@
 - The median of an even count of timings is halfway between the middle two, rounded up.
 - All the tests' predicted times and the fixtures' may add up to 2^53 - 1 ms, so that any JSON
   reader keeps each number exact.
+- There may be up to 1,000,000 workers, so that a mistyped count is refused and can't fill the memory.
+- A fixture that a test lists twice is paid for once, and one that no test needs isn't paid for.
+- A chain of one test, or of none, changes nothing.
+- Shards are listed slowest first. Within one, tests go by name, except that chained tests run as a
+  block, where the first of their names would be.
