@@ -1,20 +1,30 @@
 // Looks for the fastest way to share out a workload. The same workload always gets the same answer.
 import ./deal
+import ./refine
 import ./workload { Hand, Workload }
+
+// How long to refine a deal for. At the most, that's a fraction of a second on a usual suite.
+const effort_per_bundle = 2000
+const max_effort = 2_000_000
 
 // Returns at most one hand for each worker, slowest first. None of them is empty.
 pub fn best_hands(work: Workload, workers: Size) -> List<Hand> {
   require workers >= 1
 
-  // With a worker for each bundle, nothing beats running each by itself.
-  hands = if workers >= work.bundles.size {
-    List.filled_by(work.bundles.size, at => Hand {
-      bundles: [at],
-      ms: work.alone_ms(work.bundles[at]),
-    })
-  } else {
-    deal.first_deal(work, workers)
-  }
-
+  hands = if workers >= work.bundles.size { one_each(work) } else { share(work, workers) }
   hands.filter(hand => not hand.bundles.is_empty()).sorted_by(hand => -hand.ms)
+}
+
+// With a worker for each bundle, nothing beats running each by itself.
+fn one_each(work: Workload) -> List<Hand> {
+  List.filled_by(work.bundles.size, at => Hand {
+    bundles: [at],
+    ms: work.alone_ms(work.bundles[at]),
+  })
+}
+
+fn share(work: Workload, workers: Size) -> List<Hand> {
+  var hands = deal.first_deal(work, workers)
+  refine.refine(work, edit hands, effort: min(work.bundles.size * effort_per_bundle, max_effort))
+  hands
 }
