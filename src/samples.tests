@@ -38,3 +38,18 @@ pub fn is_sound(work: Workload, hands: [Hand]) -> Bool {
   dealt == List.filled_by(work.bundles.size, number => Size(number))
     and hands.all(hand => hand.ms == model_ms(work, hand.bundles))
 }
+
+// Tries every way to give each bundle a hand.
+pub fn fastest_ms(work: Workload, hand_count: Size) -> Int {
+  var fastest = Int.max_value()
+  for way in 0..hand_count.pow(work.bundles.size) {
+    var hands = List.filled(hand_count, List<Size>())
+    for number in 0..work.bundles.size {
+      hands[way / hand_count.pow(number) % hand_count].push(number)
+    }
+
+    fastest = min(fastest, hands.map(hand => model_ms(work, hand)).max() else 0)
+  }
+
+  fastest
+}

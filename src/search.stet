@@ -1,5 +1,6 @@
 // Looks for the fastest way to share out a workload. The same workload always gets the same answer.
 import ./deal
+import ./exact
 import ./refine
 import ./workload { Hand, Workload }
 
@@ -25,6 +26,13 @@ fn one_each(work: Workload) -> List<Hand> {
 
 fn share(work: Workload, workers: Size) -> List<Hand> {
   var hands = deal.first_deal(work, workers)
+  if work.bundles.size <= exact.max_bundles {
+    // On a tie the first deal is kept, since it also takes care over the shards that aren't
+    // slowest.
+    fastest = exact.fastest_deal(work, workers)
+    return if workload.slowest_ms(fastest) < workload.slowest_ms(hands) { fastest } else { hands }
+  }
+
   refine.refine(work, edit hands, effort: min(work.bundles.size * effort_per_bundle, max_effort))
   hands
 }
