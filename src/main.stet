@@ -3,16 +3,20 @@ import cli
 import io
 import json
 import system
+import ./advice
 import ./chains
 import ./input
 import ./plan
 import ./report
 import ./suite
 
+// Each worker gets a shard, even an empty one, so a mistyped count could otherwise fill the memory.
+type Workers = Int where 1 <= it <= 1_000_000
+
 // Divides a test suite among parallel workers. The suite is JSON, in FILE or on standard input.
 data Options {
   file: cli.FileOrDash?,
-  workers: plan.Workers,  // how many workers will run the suite
+  workers: Workers,  // how many workers will run the suite
 }
 
 Options is cli.Cli { file as "FILE", workers as "-w --workers N" }
@@ -22,7 +26,9 @@ const unreadable_input = 2
 const lost_output = 3
 
 fn output_for(source: [u8], options: Options) -> Text {
-  report.text(plan.plan_for(input.parse(source), options.workers))
+  given = input.parse(source)
+  planned = plan.plan_for(given, options.workers)
+  report.text(planned, advice.advise(given, planned))
 }
 
 // Prints the message on standard error, with any control characters escaped, and returns the code.

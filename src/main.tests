@@ -22,6 +22,7 @@ const shop_plan = """
     test       3,000 ms  stock/count
 
   Predicted build time: 14,550 ms on 2 workers.
+  Another worker would help: 3 would take 13,850 ms, which saves 700 ms.
 
   """
 
@@ -30,6 +31,18 @@ test "prints the plan for a file or for standard input" with scenarios {
     expect run_command("--workers 2 shop") == CommandResult { stdout: shop_plan }
     expect run_command("-w 2", input: shop.utf8_lossy()) == CommandResult { stdout: shop_plan }
     expect run_command("-w 2 -", input: shop.utf8_lossy()) == CommandResult { stdout: shop_plan }
+  })
+}
+
+test "says why another worker wouldn't help" with scenarios {
+  with_tool(() => {
+    expect run_command("-w 5 shop").stdout.ends_with(
+      "wouldn't help: the chain that starts with \"orders/create\" takes that long on a shard of its own.\n"
+    )
+    expect run_command("-w 2", input: `{"tests": [{"name": "a"}]}`).stdout
+      .ends_with("wouldn't help: the test \"a\" takes that long on a shard of its own.\n")
+    expect run_command("-w 1", input: `{"tests": []}`).stdout
+      .ends_with("wouldn't help: no faster plan was found for 2.\n")
   })
 }
 

@@ -5,8 +5,7 @@ import ./search
 import ./suite { Suite, Test }
 import ./workload { Workload }
 
-// Each worker gets a shard, even an empty one, so a mistyped count could otherwise fill the memory.
-pub type Workers = Int where 1 <= it <= 1_000_000
+pub type Workers = Size where it >= 1
 
 pub data Shard {
   tests: List<Test>,  // In the order to run them.
@@ -14,7 +13,14 @@ pub data Shard {
   predicted_ms: Int,
 }
 
-pub data Plan { shards: List<Shard>, predicted_ms: Int }
+pub data Plan {
+  shards: List<Shard>,
+  predicted_ms: Int,
+
+  // A test, or some chained tests, that would take as long as this plan even with a worker to
+  // itself.
+  bottleneck: List<Name>?,
+}
 
 pub fn plan_for(given: Input, workers: Workers) -> Plan {
   suite = Suite(given.normalized())
@@ -25,7 +31,14 @@ pub fn plan_for(given: Input, workers: Workers) -> Plan {
   }
 
   shards = share_out(suite.tests, shard_of, workers).map(tests => Shard(tests, suite.fixtures))
-  Plan { shards, predicted_ms: shards.map(shard => shard.predicted_ms).max() else 0 }
+  predicted_ms = shards.map(shard => shard.predicted_ms).max() else 0
+  Plan { shards, predicted_ms, bottleneck: find_bottleneck(suite, work, predicted_ms) }
+}
+
+fn find_bottleneck(suite: Suite, work: Workload, plan_ms: Int) -> List<Name>? {
+  longest = try work.bundles.find_where(bundle => work.alone_ms(bundle) == plan_ms)
+  tests = suite.tests.filter(test => test.place.bundle == longest)
+  tests.sorted_by(test => test.place.turn).map(test => test.name)
 }
 
 // Returns each worker's tests, in the order to run them. `shard_of` is indexed by bundle.

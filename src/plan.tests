@@ -81,7 +81,8 @@ test "shuffling the input doesn't change the plan" (
 
 test "an empty suite has an empty shard for each worker" {
   empty = Shard { tests: [], fixtures: [], predicted_ms: 0 }
-  expect plan_for(Input { tests: [] }, 2) == Plan { shards: [empty, empty], predicted_ms: 0 }
+  expect plan_for(Input { tests: [] }, 2)
+    == Plan { shards: [empty, empty], predicted_ms: 0, bottleneck: none }
 }
 
 test "the longest suite that's allowed can be planned" {

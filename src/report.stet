@@ -1,14 +1,38 @@
 // Writes a plan for people to read.
+import ./advice { Advice }
+import ./input { Name }
 import ./plan { Plan, Shard }
 
-pub fn text(plan: Plan) -> Text {
+pub fn text(plan: Plan, advice: Advice) -> Text {
   var out = ""
   width = milliseconds(plan.predicted_ms).size
   for at, shard in plan.shards { out.add(shard_text(shard, number: at + 1, width)) }
 
   workers = plan.shards.size.with_noun("worker", "workers")
   out.add("Predicted build time: {milliseconds(plan.predicted_ms)} on {workers}.\n")
+  out.add("{advice_text(plan, advice)}\n")
   out
+}
+
+fn advice_text(plan: Plan, advice: Advice) -> Text {
+  more = plan.shards.size + 1
+  match advice {
+    :helps(ms) => {
+      saved = milliseconds(plan.predicted_ms - ms)
+      "Another worker would help: {more} would take {milliseconds(ms)}, which saves {saved}."
+    }
+    :cannot_help(tests) =>
+      "Another worker wouldn't help: {bundle_name(tests)} takes that long on a shard of its own."
+    :no_faster_plan_found => "Another worker wouldn't help: no faster plan was found for {more}."
+  }
+}
+
+fn bundle_name(tests: [Name]) -> Text {
+  if tests.size == 1 {
+    "the test \"{tests[0]}\""
+  } else {
+    "the chain that starts with \"{tests[0]}\""
+  }
 }
 
 // `width` is that of the longest time in the plan.
