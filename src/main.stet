@@ -1,4 +1,4 @@
-// shard-plan --workers N [FILE]
+// shard-plan --workers N [--shard K | --json] [FILE]
 import cli
 import io
 import json
@@ -17,9 +17,15 @@ type Workers = Int where 1 <= it <= 1_000_000
 data Options {
   file: cli.FileOrDash?,
   workers: Workers,  // how many workers will run the suite
+  shard: Workers?,   // print only the names of shard K's tests, one to a line
+  json: Bool,        // print the plan as JSON
 }
+  where (shard else 1) <= workers, "--shard is more than --workers",
+    shard is none or not json, "--shard and --json can't be used together"
 
-Options is cli.Cli { file as "FILE", workers as "-w --workers N" }
+Options is cli.Cli {
+  file as "FILE", workers as "-w --workers N", shard as "--shard K"
+}
 
 const invalid_suite = 1
 const unreadable_input = 2
@@ -28,7 +34,10 @@ const lost_output = 3
 fn output_for(source: [u8], options: Options) -> Text {
   given = input.parse(source)
   planned = plan.plan_for(given, options.workers)
-  report.text(planned, advice.advise(given, planned))
+  if options.shard is some(number) { return report.test_names(planned.shards[number - 1]) }
+
+  advised = advice.advise(given, planned)
+  if options.json { report.json_text(planned, advised) } else { report.text(planned, advised) }
 }
 
 // Prints the message on standard error, with any control characters escaped, and returns the code.

@@ -46,6 +46,29 @@ test "says why another worker wouldn't help" with scenarios {
   })
 }
 
+test "--shard prints one worker's tests, in the order to run them" with scenarios {
+  with_tool(() => {
+    expect run_command("-w 2 --shard 2 shop")
+      == CommandResult { stdout: "orders/create\norders/cancel\nstock/count\n" }
+    expect run_command("-w 9 --shard 9 shop") == CommandResult {}
+  })
+}
+
+test "--json prints the plan and the advice" with scenarios {
+  suite_json = `{"fixtures": [{"name": "db", "setup_ms": 5}], "tests": [`
+    + `{"name": "a", "timings_ms": [7], "fixtures": ["db"]}, {"name": "b"}]}`
+  with_tool(() => {
+    expect run_command("-w 1 --json", input: suite_json).stdout
+      == `{"predicted_ms":19,"another_worker":{"helps":true,"saves_ms":7},"shards":[`
+        + `{"shard":1,"predicted_ms":19,"fixtures":[{"name":"db","setup_ms":5}],"tests":[`
+        + `{"name":"a","predicted_ms":7,"is_new":false},`
+        + `{"name":"b","predicted_ms":7,"is_new":true}]}]}`
+        + "\n"
+    expect run_command("-w 2 --json", input: suite_json).stdout
+      .contains(`"another_worker":{"helps":false,"saves_ms":0,"bottleneck":["a"]}`)
+  })
+}
+
 fn expect_refusal(suite_json: Str, message: Str) {
   expect run_command("-w 2", input: suite_json)
     == CommandResult { exit_code: 1, stderr: "shard-plan: {message}\n" }
@@ -77,8 +100,16 @@ test "a wrong command line or a missing file exits with 2" with scenarios {
   with_tool(() => {
     expect run_command("-w 2 x")
       == CommandResult { exit_code: 2, stderr: "shard-plan: \"x\": no such file or folder\n" }
-    for arguments in ["shop", "-w 0 shop", "-w 1000001 shop", "-w two shop"] {
-      expect run_command(arguments).exit_code == 2
+    for options in [
+      "",
+      "-w 0",
+      "-w 1000001",
+      "-w two",
+      "-w 2 --shard 0",
+      "-w 2 --shard 3",
+      "-w 2 --shard 1 --json",
+    ] {
+      expect run_command("shop {options}").exit_code == 2
     }
   })
 }
@@ -87,7 +118,9 @@ test "a damaged suite is planned or refused, with no panic" (position: u16, new_
   var source = copy shop
   at = Int(position) % source.size
   if new_byte is some(byte) { source[at] = byte } else { source.truncate(at) }
-  _ = output_for(source, Options { file: none, workers: 2 }) catch _ { "" }
+  _ = output_for(source, Options { file: none, workers: 2, shard: none, json: false }) catch _ {
+    ""
+  }
 }
 
 test "a reader that goes away ends the tool with 141" with scenarios {

@@ -1,6 +1,7 @@
-// Writes a plan for people to read.
+// Writes a plan for people, for a test runner or for other programs to read.
+import json { Json }
 import ./advice { Advice }
-import ./input { Name }
+import ./input { Fixture, Name }
 import ./plan { Plan, Shard }
 
 pub fn text(plan: Plan, advice: Advice) -> Text {
@@ -55,3 +56,35 @@ fn row(kind: Str, ms: Int, name: Str, width: Size) -> Text {
 }
 
 fn milliseconds(ms: Int) -> Text { "{ms.with_commas()} ms" }
+
+pub fn test_names(shard: Shard) -> Text { shard.tests.map(test => "{test.name}\n").join("") }
+
+// These are apart from the plan's own types, so that a change to those can't change the output.
+data PlanJson is Json { predicted_ms: Int, another_worker: AdviceJson, shards: List<ShardJson> }
+data AdviceJson { helps: Bool, saves_ms: Int, bottleneck: List<Name>? = none }
+data ShardJson { shard: Int, predicted_ms: Int, fixtures: List<Fixture>, tests: List<TestJson> }
+data TestJson { name: Name, predicted_ms: Int, is_new: Bool }
+
+pub fn json_text(plan: Plan, advice: Advice) -> Text {
+  another_worker = match advice {
+    :helps(ms) => AdviceJson { helps: true, saves_ms: plan.predicted_ms - ms }
+    :cannot_help(tests) => AdviceJson { helps: false, saves_ms: 0, bottleneck: tests }
+    :no_faster_plan_found => AdviceJson { helps: false, saves_ms: 0 }
+  }
+
+  shards = List.filled_by(plan.shards.size, at => shard_json(plan.shards[at], number: at + 1))
+  json.encode(PlanJson { predicted_ms: plan.predicted_ms, another_worker, shards }) + "\n"
+}
+
+fn shard_json(shard: Shard, number: Int) -> ShardJson {
+  ShardJson {
+    shard: number,
+    predicted_ms: shard.predicted_ms,
+    fixtures: shard.fixtures,
+    tests: shard.tests.map(test => TestJson {
+      name: test.name,
+      predicted_ms: test.ms,
+      is_new: test.is_new,
+    }),
+  }
+}
