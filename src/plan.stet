@@ -1,6 +1,8 @@
 // Turns the search's choices into shards. The search only says which shard each bundle is on, so a
 // mistake there can make a plan slow, but can't lose a test, break a chain or miscount a time.
-import ./input { Fixture, Input, Name }
+part rules
+
+import ./input { Chain, Fixture, Input, Name }
 import ./search
 import ./suite { Suite, Test }
 import ./workload { Workload }
@@ -23,7 +25,72 @@ pub data Plan {
 }
 
 pub fn plan_for(given: Input, workers: Workers) -> Plan {
-  suite = Suite(given.normalized())
+  claim if succeeds { result.shards.size == workers }
+  claim if succeeds { given.tests.all_distinct(test => test.name) }
+
+  // Every test runs exactly once, and nothing else runs.
+  claim if succeeds {
+    every name: Name {
+      times_run(result.shards, name) == Int(given.tests.any(test => test.name == name))
+    }
+  }
+
+  claim if succeeds { keeps_chains(result.shards, given.chains) }
+
+  // No fixture is listed twice, so each is counted once, if one of the shard's tests needs it.
+  claim if succeeds { given.fixtures.all_distinct(fixture => fixture.name) }
+  claim if succeeds {
+    every shard in result.shards { shard.predicted_ms == true_ms(shard.tests, given.fixtures) }
+  }
+
+  claim if succeeds {
+    every shard in result.shards {
+      every test in shard.tests {
+        any listed in given.tests {
+          listed.name == test.name and is_permutation(listed.fixtures, test.fixtures)
+        }
+      }
+    }
+  }
+
+  claim if succeeds { is_slowest(result.predicted_ms, result.shards) }
+
+  normalized = given.normalized()
+  suite = Suite(normalized)
+  prove every name: Name {
+    suite.tests.count(test => test.name == name) == Int(given.tests.any(test => test.name == name))
+  } by {
+    prove normalized.tests.any(test => test.name == name)
+      == given.tests.any(test => test.name == name)
+    prove suite.tests.any(test => test.name == name)
+      == normalized.tests.any(test => test.name == name)
+    distinct_names_count_once(suite.tests, name)
+  }
+
+  Plan(suite, workers)
+}
+
+pub proof fn shuffling_keeps_the_plan(a: Input, b: Input, moved: [input.Test], workers: Workers) {
+  require input.is_shuffle(a, b, moved)
+
+  claim if plan_for(a, workers) returns plan { identical(plan_for(b, workers), plan) }
+
+  if a.tests.all_distinct(test => test.name) { input.normalizing_undoes_a_shuffle(a, b, moved) }
+}
+
+fn Plan.new(suite: Suite, workers: Workers) -> Plan {
+  claim result.shards.size == workers, is_slowest(result.predicted_ms, result.shards)
+  claim every name: Name {
+    times_run(result.shards, name) == suite.tests.count(test => test.name == name)
+  }
+
+  claim keeps_places(result.shards)
+  claim every shard in result.shards {
+    every test in shard.tests { suite.tests.has(test) }
+  }
+
+  claim every shard in result.shards { shard.predicted_ms == true_ms(shard.tests, suite.fixtures) }
+
   work = Workload(suite)
   var shard_of = List<Size>.filled(work.bundles.size, 0)
   for shard, hand in search.best_hands(work, workers) {
@@ -43,8 +110,36 @@ fn find_bottleneck(suite: Suite, work: Workload, plan_ms: Int) -> List<Name>? {
 
 // Returns each worker's tests, in the order to run them. `shard_of` is indexed by bundle.
 fn share_out(tests: [Test], shard_of: [Size], workers: Workers) -> List<List<Test>> {
+  claim result.size == workers
+  claim every name: Name {
+    result.sum(share => share.count(test => test.name == name))
+      == tests.count(test => test.name == name)
+  }
+
+  claim every shard, share in result {
+    every test in share { tests.has(test) and shard_of.get(test.place.bundle) == shard }
+  }
+
+  claim every share in result { is_in_turn(share) }
+
+  ordered = tests.sorted_by(test => (test.place.bundle, test.place.turn))
+  prove is_in_turn(ordered)
   var shares = List.filled(workers, List<Test>())
-  for test in tests.sorted_by(test => (test.place.bundle, test.place.turn)) {
+  for at, test in ordered {
+    invariant shares.size == workers
+    invariant every name: Name {
+      shares.sum(share => share.count(each => each.name == name))
+        == ordered[..at].count(each => each.name == name)
+    }
+
+    invariant every shard, share in shares {
+      every each in share {
+        ordered[..at].has(each) and shard_of.get(each.place.bundle) == shard
+      }
+    }
+
+    invariant every share in shares { is_in_turn(share) }
+
     shares[shard_of[test.place.bundle]].push(test)
   }
 
@@ -52,6 +147,9 @@ fn share_out(tests: [Test], shard_of: [Size], workers: Workers) -> List<List<Tes
 }
 
 fn Shard.new(take tests: List<Test>, all_fixtures: [Fixture]) -> Shard {
+  claim identical(result.tests, old tests)
+  claim result.predicted_ms == true_ms(result.tests, all_fixtures)
+
   needed = Set.of(tests.flat_map(test => test.fixtures))
   fixtures = all_fixtures.filter(fixture => needed.has(fixture.name))
   predicted_ms = tests.sum(test => test.ms) + fixtures.sum(fixture => fixture.setup_ms)

@@ -1,0 +1,63 @@
+// The terms that a plan's claims are written in. None of this runs.
+part of plan
+
+spec fn times_run(shards: [Shard], name: Name) -> Int {
+  shards.sum(shard => shard.tests.count(test => test.name == name))
+}
+
+// Wherever `first` and `second` appear, it's on one shard and in that order.
+spec fn runs_before(shards: [Shard], first: Name, second: Name) -> Bool {
+  every one, shard in shards {
+    every other, other_shard in shards {
+      every at, a in shard.tests {
+        every later, b in other_shard.tests {
+          if a.name == first and b.name == second { one == other and at < later }
+        }
+      }
+    }
+  }
+}
+
+spec fn keeps_chains(shards: [Shard], chains: [Chain]) -> Bool {
+  every chain in chains {
+    every at in 1..chain.size { runs_before(shards, chain[at - 1], chain[at]) }
+  }
+}
+
+// The time of these tests, and of each fixture that any of them needs.
+spec fn true_ms(tests: [Test], fixtures: [Fixture]) -> Int {
+  tests.sum(test => test.ms)
+    + fixtures.sum(fixture => if is_needed(fixture, tests) { fixture.setup_ms } else { 0 })
+}
+
+spec fn is_needed(fixture: Fixture, tests: [Test]) -> Bool {
+  any test in tests { test.fixtures.has(fixture.name) }
+}
+
+spec fn is_slowest(ms: Int, shards: [Shard]) -> Bool {
+  shards.all(shard => shard.predicted_ms <= ms) and shards.any(shard => shard.predicted_ms == ms)
+}
+
+// Tests of one bundle are on one shard, in the order of their turns.
+spec fn keeps_places(shards: [Shard]) -> Bool {
+  every one, shard in shards {
+    every other, other_shard in shards {
+      every at, a in shard.tests {
+        every later, b in other_shard.tests {
+          if a.place.is_before(b.place) { one == other and at < later }
+        }
+      }
+    }
+  }
+}
+
+spec fn is_in_turn(tests: [Test]) -> Bool {
+  every later in 0..tests.size {
+    every at in 0..later { not tests[later].place.is_before(tests[at].place) }
+  }
+}
+
+proof fn distinct_names_count_once(tests: [Test], name: Name) {
+  require tests.all_distinct(test => test.name)
+  claim tests.count(test => test.name == name) == Int(tests.any(test => test.name == name))
+}
