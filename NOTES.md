@@ -4,7 +4,8 @@
 - **How do several timings become one prediction?** The spec doesn't say. The median is used, since
   it ignores one freak run and doesn't depend on the timings' order. So a newer timing counts no
   more than an older one, and the caller decides which are recent.
-- **How long is a test with no timings?** It's taken to be as long as the median test that has some.
+- **How long is a test with no timings?** It's taken to be as long as the median test that has some,
+  and at least 1 ms. If none has any, each gets 1,000 ms.
 - **May a test be in two chains?** It's allowed. Both orders are kept, on one shard, and chains that
   contradict each other are refused.
 - **How much must another worker save to "help"?** Any saving counts, and its size is printed.

@@ -60,7 +60,7 @@ pub fn Suite.new(given: Input) -> Suite {
   }
 
   places = chains.place_tests(test_names, given.chains)
-  new_test_ms = median(given.tests.filter_map(test => median(test.timings_ms))) else fallback_ms
+  new_test_ms = guess_ms(given.tests)
   tests = given.tests.map(test => Test {
     name: test.name,
     ms: median(test.timings_ms) else new_test_ms,
@@ -103,6 +103,13 @@ fn distinct_names(names: [Name]) -> Set<Name> {
   }
 
   seen
+}
+
+// A guess of 0 would let every new test pile up on one shard.
+fn guess_ms(tests: [input.Test]) -> Milliseconds {
+  claim result >= 1
+
+  max(median(tests.filter_map(test => median(test.timings_ms))) else fallback_ms, 1)
 }
 
 // Of an even count, this is halfway between the middle two, rounded up.

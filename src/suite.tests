@@ -24,6 +24,10 @@ test "a new test is predicted to take as long as the median test" {
     == [(10, false), (30, false), (900, false), (30, true)]
 }
 
+test "a new test is never taken to be free" {
+  expect Suite(Input { tests: [timed("instant", [0]), timed("new", [])] }).tests[1].ms == 1
+}
+
 test "if no test has a timing, each is predicted to take a second" {
   expect Suite(Input { tests: [timed("new", [])] }).tests[0].ms == 1000
 }
