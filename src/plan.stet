@@ -150,6 +150,9 @@ fn Shard.new(take tests: List<Test>, all_fixtures: [Fixture]) -> Shard {
   claim identical(result.tests, old tests)
   claim result.predicted_ms == true_ms(result.tests, all_fixtures)
 
+  // Idle workers may far outnumber the tests, so they skip the pass over the fixtures.
+  if tests.is_empty() { return Shard { tests, fixtures: [], predicted_ms: 0 } }
+
   needed = Set.of(tests.flat_map(test => test.fixtures))
   fixtures = all_fixtures.filter(fixture => needed.has(fixture.name))
   predicted_ms = tests.sum(test => test.ms) + fixtures.sum(fixture => fixture.setup_ms)

@@ -5,8 +5,8 @@ import ./workload { Hand, Workload }
 
 const max_hands_per_round = 4
 
-// `effort` is about how many bundles may be dealt again. It's a count and not a time, and the seed
-// is fixed, because a slow machine has to arrive at the same plan as a fast one.
+// `effort` is about how many bundles and fixtures may be dealt again. It's a count and not a time,
+// and the seed is fixed, because a slow machine has to arrive at the same plan as a fast one.
 pub fn refine(work: Workload, edit hands: List<Hand>, effort: Int) {
   if hands.size < 2 { return }
 
@@ -21,8 +21,12 @@ pub fn refine(work: Workload, edit hands: List<Hand>, effort: Int) {
     }
 
     // Finding the slowest hand is work too, though much less for each hand than dealing a bundle.
-    spent += 1 + before.sum(hand => hand.bundles.size) + hands.size / 64
+    spent += 1 + before.sum(hand => effort_to_deal(work, hand)) + hands.size / 64
   }
+}
+
+fn effort_to_deal(work: Workload, hand: Hand) -> Int {
+  hand.bundles.sum(number => 1 + work.bundles[number].fixtures.size)
 }
 
 // The slowest hand matters most. After that, less setup leaves more room for later rounds.

@@ -5,8 +5,8 @@ import ./refine
 import ./workload { Hand, Workload }
 
 // How long to refine a deal for. At the most, that's a fraction of a second on a usual suite.
-const effort_per_bundle = 2000
-const max_effort = 2_000_000
+const effort_per_bundle = 4000
+const max_effort = 4_000_000
 
 // Returns at most one hand for each worker, slowest first. None of them is empty.
 pub fn best_hands(work: Workload, workers: Size) -> List<Hand> {
