@@ -62,9 +62,6 @@ pub fn plan_for(given: Input, workers: Workers) -> Plan {
   } by {
     prove normalized.tests.any(test => test.name == name)
       == given.tests.any(test => test.name == name)
-    prove suite.tests.any(test => test.name == name)
-      == normalized.tests.any(test => test.name == name)
-    distinct_names_count_once(suite.tests, name)
   }
 
   Plan(suite, workers)

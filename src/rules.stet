@@ -56,8 +56,3 @@ spec fn is_in_turn(tests: [Test]) -> Bool {
     every at in 0..later { not tests[later].place.is_before(tests[at].place) }
   }
 }
-
-proof fn distinct_names_count_once(tests: [Test], name: Name) {
-  require tests.all_distinct(test => test.name)
-  claim tests.count(test => test.name == name) == Int(tests.any(test => test.name == name))
-}

@@ -96,7 +96,6 @@ fn distinct_names(names: [Name]) -> Set<Name> {
   var seen = Set<Name>()
   for at, name in names {
     invariant every other: Name { seen.has(other) == names[..at].has(other) }
-    invariant names[..at].all_distinct(each => each)
 
     if seen.has(name) { fail Repeated { name } }
     seen.add(name)
