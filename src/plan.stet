@@ -2,6 +2,7 @@
 // mistake there can make a plan slow, but can't lose a test, break a chain or miscount a time.
 part rules
 
+import ./estimate
 import ./input { Chain, Fixture, Input, Name }
 import ./search
 import ./suite { Suite, Test }
@@ -44,12 +45,13 @@ pub fn plan_for(given: Input, workers: Workers) -> Plan {
   }
 
   claim if succeeds {
+    every shard in result.shards { lists_its_fixtures(shard, given.fixtures) }
+  }
+
+  // The times and fixtures that those sums use come from what the user gave.
+  claim if succeeds {
     every shard in result.shards {
-      every test in shard.tests {
-        any listed in given.tests {
-          listed.name == test.name and is_permutation(listed.fixtures, test.fixtures)
-        }
-      }
+      every test in shard.tests { is_as_given(test, given) }
     }
   }
 
@@ -62,6 +64,12 @@ pub fn plan_for(given: Input, workers: Workers) -> Plan {
   } by {
     prove normalized.tests.any(test => test.name == name)
       == given.tests.any(test => test.name == name)
+  }
+
+  spec tidied = given.tests.map(test => test.normalized())
+  proof estimate.normalizing_keeps_estimates(given.tests, tidied, normalized.tests)
+  prove every at, test in suite.tests { is_as_given(test, given) } by {
+    prove tidied.has(normalized.tests[at])
   }
 
   Plan(suite, workers)
@@ -87,6 +95,7 @@ fn Plan.new(suite: Suite, workers: Workers) -> Plan {
   }
 
   claim every shard in result.shards { shard.predicted_ms == true_ms(shard.tests, suite.fixtures) }
+  claim every shard in result.shards { lists_its_fixtures(shard, suite.fixtures) }
 
   work = Workload(suite)
   var shard_of = List<Size>.filled(work.bundles.size, 0)
@@ -146,6 +155,7 @@ fn share_out(tests: [Test], shard_of: [Size], workers: Workers) -> List<List<Tes
 fn Shard.new(take tests: List<Test>, all_fixtures: [Fixture]) -> Shard {
   claim identical(result.tests, old tests)
   claim result.predicted_ms == true_ms(result.tests, all_fixtures)
+  claim lists_its_fixtures(result, all_fixtures)
 
   // Idle workers may far outnumber the tests, so they skip the pass over the fixtures.
   if tests.is_empty() { return Shard { tests, fixtures: [], predicted_ms: 0 } }

@@ -1,48 +1,5 @@
-import random
-import ./samples { HandCount, Short }
-
-type Position = Int where 0 <= it < 20
-data SampleTest { timings_ms: List<Short>, fixtures: List<Position> }
-
-// The chains all follow `order`, so they overlap but never contradict each other.
-data SampleInput {
-  setup_ms: [Short; 3],
-  tests: List<SampleTest>,
-  chains: List<List<Position>>,
-  order: u64,
-}
-
-fn SampleInput.input(self) -> Input {
-  tests = @tests.first_items(20)
-  var names = List.filled_by(tests.size, at => Name("test {at}"))
-  var rng = random.new(@order)
-  rng.shuffle(edit names)
-
-  Input {
-    fixtures: List.filled_by(3, at => Fixture { name: "fixture {at}", setup_ms: @setup_ms[at] }),
-    tests: List.filled_by(tests.size, at => input.Test {
-      name: names[at],
-      timings_ms: tests[at].timings_ms.map(ms => input.Milliseconds(ms)),
-      fixtures: tests[at].fixtures.first_items(3).map(number => Name("fixture {number % 3}")),
-    }),
-    chains: @chains.first_items(3).map(chain => {
-      Set.of(chain.first_items(4)).keys().sorted().filter_map(at => names.get(at))
-    }),
-  }
-}
-
-fn shuffled(take given: Input, seed: u64) -> Input {
-  var rng = random.new(seed)
-  rng.shuffle(edit given.fixtures)
-  rng.shuffle(edit given.tests)
-  rng.shuffle(edit given.chains)
-  for edit test in given.tests {
-    rng.shuffle(edit test.timings_ms)
-    rng.shuffle(edit test.fixtures)
-  }
-
-  given
-}
+import ./samples { HandCount }
+import ./suites { SampleInput, model_fixtures, model_shard_ms, model_test_ms, shuffled }
 
 fn Shard.names(self) -> List<Name> { @tests.map(test => test.name) }
 
@@ -61,10 +18,9 @@ test "a plan has every test once, its chains in order, and the right times" (
   }
 
   for shard in plan.shards {
-    needed =
-      given.tests.filter(test => shard.names().has(test.name)).flat_map(test => test.fixtures)
-    setup_ms = given.fixtures.filter(each => needed.has(each.name)).sum(each => each.setup_ms)
-    expect shard.predicted_ms == shard.tests.sum(test => test.ms) + setup_ms
+    expect shard.tests.all(test => test.ms == model_test_ms(given, test.name))
+    expect shard.fixtures == model_fixtures(given, shard.names())
+    expect shard.predicted_ms == model_shard_ms(given, shard.names())
     expect shard.predicted_ms <= plan.predicted_ms
   }
 

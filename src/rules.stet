@@ -24,10 +24,23 @@ spec fn keeps_chains(shards: [Shard], chains: [Chain]) -> Bool {
   }
 }
 
+spec fn is_as_given(test: Test, given: Input) -> Bool {
+  any listed in given.tests {
+    listed.name == test.name
+      and is_permutation(listed.fixtures, test.fixtures)
+      and test.ms == estimate.expected_ms(listed, given.tests)
+      and test.is_new == (listed.timings_ms.size == 0)
+  }
+}
+
 // The time of these tests, and of each fixture that any of them needs.
 spec fn true_ms(tests: [Test], fixtures: [Fixture]) -> Int {
   tests.sum(test => test.ms)
     + fixtures.sum(fixture => if is_needed(fixture, tests) { fixture.setup_ms } else { 0 })
+}
+
+spec fn lists_its_fixtures(shard: Shard, fixtures: [Fixture]) -> Bool {
+  is_permutation(shard.fixtures, fixtures.filter(fixture => is_needed(fixture, shard.tests)))
 }
 
 spec fn is_needed(fixture: Fixture, tests: [Test]) -> Bool {

@@ -1,9 +1,7 @@
 // A suite that makes sense, with a predicted time for each test.
 import ./chains
+import ./estimate
 import ./input { Chain, Fixture, Input, Milliseconds, Name }
-
-// What a new test is expected to take if no test in the suite has a timing.
-const fallback_ms = 1000
 
 pub data Test {
   name: Name,
@@ -40,7 +38,10 @@ pub fn Suite.new(given: Input) -> Suite {
 
   claim if succeeds {
     every at, test in given.tests {
-      result.tests[at].name == test.name and result.tests[at].fixtures == test.fixtures
+      result.tests[at].name == test.name
+        and result.tests[at].fixtures == test.fixtures
+        and result.tests[at].ms == estimate.expected_ms(test, given.tests)
+        and result.tests[at].is_new == test.timings_ms.is_empty()
     }
   }
 
@@ -60,10 +61,10 @@ pub fn Suite.new(given: Input) -> Suite {
   }
 
   places = chains.place_tests(test_names, given.chains)
-  new_test_ms = guess_ms(given.tests)
+  new_test_ms = estimate.guess_ms(given.tests)
   tests = given.tests.map(test => Test {
     name: test.name,
-    ms: median(test.timings_ms) else new_test_ms,
+    ms: estimate.median(test.timings_ms) else new_test_ms,
     is_new: test.timings_ms.is_empty(),
     fixtures: test.fixtures,
     place: places[test.name],
@@ -102,20 +103,4 @@ fn distinct_names(names: [Name]) -> Set<Name> {
   }
 
   seen
-}
-
-// A guess of 0 would let every new test pile up on one shard.
-fn guess_ms(tests: [input.Test]) -> Milliseconds {
-  claim result >= 1
-
-  max(median(tests.filter_map(test => median(test.timings_ms))) else fallback_ms, 1)
-}
-
-// Of an even count, this is halfway between the middle two, rounded up.
-fn median(timings: [Milliseconds]) -> Milliseconds? {
-  claim (result is none) == timings.is_empty()
-
-  if timings.is_empty() { return none }
-  sorted = timings.sorted()
-  (sorted[(sorted.size - 1) / 2] + sorted[sorted.size / 2] + 1) / 2
 }

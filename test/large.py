@@ -1,8 +1,10 @@
 #!/usr/bin/env python3
 """Plans large and oddly shaped suites with the built program, and checks each plan against its input."""
 import json
+import math
 import os
 import random
+import statistics
 import subprocess
 import time
 
@@ -29,6 +31,14 @@ def make_suite(test_count, fixture_count, fixtures_per_test):
     }
 
 
+def predict(suite):
+    """Each test's time, worked out from the timings in the suite."""
+    known = {test["name"]: math.ceil(statistics.median(test["timings_ms"]))
+             for test in suite["tests"] if test["timings_ms"]}
+    new_ms = max(math.ceil(statistics.median(known.values())), 1) if known else 1000
+    return {test["name"]: known.get(test["name"], new_ms) for test in suite["tests"]}
+
+
 def check(title, suite, workers):
     start = time.time()
     output = run(suite, workers)
@@ -39,14 +49,18 @@ def check(title, suite, workers):
 
     setup_ms = {fixture["name"]: fixture["setup_ms"] for fixture in suite["fixtures"]}
     needs = {test["name"]: test["fixtures"] for test in suite["tests"]}
+    new_tests = {test["name"] for test in suite["tests"] if not test["timings_ms"]}
+    expected_ms = predict(suite)
     places = {}
     for shard in plan["shards"]:
         for turn, test in enumerate(shard["tests"]):
             assert test["name"] not in places
             places[test["name"]] = (shard["shard"], turn)
+            assert test["predicted_ms"] == expected_ms[test["name"]]
+            assert test["is_new"] == (test["name"] in new_tests)
         needed = {name for test in shard["tests"] for name in needs[test["name"]]}
         assert sorted(needed) == [fixture["name"] for fixture in shard["fixtures"]]
-        test_ms = sum(test["predicted_ms"] for test in shard["tests"])
+        test_ms = sum(expected_ms[test["name"]] for test in shard["tests"])
         assert shard["predicted_ms"] == test_ms + sum(setup_ms[name] for name in needed)
 
     assert places.keys() == needs.keys()

@@ -1,0 +1,100 @@
+// Lemmas about medians.
+part of estimate
+
+proof fn sorting_ranks(times: [Int], sorted: [Int], rank: Int) {
+  require is_permutation(times, sorted), 0 <= rank < sorted.size
+  require every later in 0..sorted.size {
+    every at in 0..later { sorted[at] <= sorted[later] }
+  }
+
+  claim ranked(times, rank) == sorted[rank], has_rank(sorted[rank], rank, times)
+
+  spec ms = sorted[rank]
+  prove sorted == sorted[..rank] + sorted[rank..]
+  prove sorted[rank..].count(each => each < ms) == 0
+  prove sorted.count(each => each < ms) <= rank
+  prove sorted[..rank + 1].count(each => each <= ms) == rank + 1
+  prove sorted.count(each => each <= ms) > rank
+  prove has_rank(ms, rank, times)
+  prove times.has(ms)
+  rank_is_unique(times, rank, ms)
+}
+
+proof fn rank_is_unique(times: [Int], rank: Int, ms: Int) {
+  require times.has(ms), has_rank(ms, rank, times)
+  claim ranked(times, rank) == ms
+
+  prove every other in times {
+    if has_rank(other, rank, times) { other == ms }
+  } by {
+    counts_rise(times, min(ms, other), max(ms, other))
+  }
+}
+
+proof fn counts_rise(times: [Int], low: Int, high: Int) {
+  claim if low < high {
+    times.count(each => each <= low) <= times.count(each => each < high)
+  }
+}
+
+proof fn middle_splits_evenly(times: [Int]) {
+  require has_rank(ranked(times, (times.size - 1) / 2), (times.size - 1) / 2, times)
+  require has_rank(ranked(times, times.size / 2), times.size / 2, times)
+  require ranked(times, (times.size - 1) / 2) <= ranked(times, times.size / 2)
+  claim times.count(each => each < middle(times)) * 2 <= times.size
+  claim times.count(each => each > middle(times)) * 2 <= times.size
+
+  spec low = ranked(times, (times.size - 1) / 2)
+  spec high = ranked(times, times.size / 2)
+  prove low <= middle(times) <= high
+  prove times.count(each => each < middle(times)) <= times.count(each => each < high)
+  prove times.count(each => each > middle(times)) + times.count(each => each <= low) <= times.size
+}
+
+proof fn order_keeps_rank(a: [Int], b: [Int], rank: Int) {
+  require is_permutation(a, b)
+  claim ranked(a, rank) == ranked(b, rank)
+
+  prove every ms in a { b.has(ms) and has_rank(ms, rank, a) == has_rank(ms, rank, b) }
+  prove every ms in b { a.has(ms) and has_rank(ms, rank, a) == has_rank(ms, rank, b) }
+
+  if a.find_where(ms => has_rank(ms, rank, a)) is some(at) { rank_is_unique(b, rank, a[at]) }
+}
+
+proof fn order_keeps_middle(a: [Int], b: [Int]) {
+  require is_permutation(a, b)
+  claim middle(a) == middle(b)
+
+  order_keeps_rank(a, b, a.size / 2)
+  order_keeps_rank(a, b, a.size / 2 - 1)
+}
+
+proof fn same_medians(a: [Test], b: [Test]) {
+  require a.size == b.size,
+    every at in 0..a.size { is_permutation(a[at].timings_ms, b[at].timings_ms) }
+  claim medians(a) == medians(b)
+
+  if a.size > 0 {
+    same_medians(a[..a.size - 1], b[..a.size - 1])
+    order_keeps_middle(a[a.size - 1].timings_ms, b[a.size - 1].timings_ms)
+  }
+}
+
+pub proof fn normalizing_keeps_estimates(given: [Test], tidied: [Test], normalized: [Test]) {
+  require is_permutation(normalized, tidied), tidied.size == given.size
+  require every at in 0..given.size { is_permutation(given[at].timings_ms, tidied[at].timings_ms) }
+  claim every at in 0..given.size {
+    expected_ms(tidied[at], normalized) == expected_ms(given[at], given)
+  } by {
+    order_keeps_middle(given[at].timings_ms, tidied[at].timings_ms)
+  }
+
+  same_medians(given, tidied)
+  permutation_filter(normalized, tidied, test => test.timings_ms.size > 0)
+  permutation_map(
+    normalized.filter(test => test.timings_ms.size > 0),
+    tidied.filter(test => test.timings_ms.size > 0),
+    test => middle(test.timings_ms),
+  )
+  order_keeps_middle(medians(normalized), medians(given))
+}

@@ -1,0 +1,75 @@
+// Generated suites, and a plain model of their times that reads only what the user gave.
+import random
+import ./input { Fixture, Input, Name }
+import ./samples { Short }
+
+pub type Position = Int where 0 <= it < 20
+pub data SampleTest { timings_ms: List<Short>, fixtures: List<Position> }
+
+// The chains all follow `order`, so they overlap but never contradict each other.
+pub data SampleInput {
+  setup_ms: [Short; 3],
+  tests: List<SampleTest>,
+  chains: List<List<Position>>,
+  order: u64,
+}
+
+pub fn SampleInput.input(self) -> Input {
+  tests = @tests.first_items(20)
+  var names = List.filled_by(tests.size, at => Name("test {at}"))
+  var rng = random.new(@order)
+  rng.shuffle(edit names)
+
+  Input {
+    fixtures: List.filled_by(3, at => Fixture { name: "fixture {at}", setup_ms: @setup_ms[at] }),
+    tests: List.filled_by(tests.size, at => input.Test {
+      name: names[at],
+      timings_ms: tests[at].timings_ms.map(ms => input.Milliseconds(ms)),
+      fixtures: tests[at].fixtures.first_items(3).map(number => Name("fixture {number % 3}")),
+    }),
+    chains: @chains.first_items(3).map(chain => {
+      Set.of(chain.first_items(4)).keys().sorted().filter_map(at => names.get(at))
+    }),
+  }
+}
+
+pub fn shuffled(take given: Input, seed: u64) -> Input {
+  var rng = random.new(seed)
+  rng.shuffle(edit given.fixtures)
+  rng.shuffle(edit given.tests)
+  rng.shuffle(edit given.chains)
+  for edit test in given.tests {
+    rng.shuffle(edit test.timings_ms)
+    rng.shuffle(edit test.fixtures)
+  }
+
+  given
+}
+
+// Drops the shortest and the longest until one or two are left.
+fn model_median(times: [Int]) -> Int {
+  var left = times.sorted()
+  while left.size > 2 { left = copy left[1..left.size - 1] }
+  left.sum().ceil_div(left.size)
+}
+
+pub fn model_test_ms(given: Input, name: Name) -> Int {
+  var medians = Map<Name, Int>()
+  for test in given.tests {
+    if test.timings_ms.is_empty() { continue }
+    medians[test.name] = model_median(test.timings_ms.map(ms => Int(ms)))
+  }
+
+  if medians.is_empty() { return 1000 }
+  medians.get(name) else max(model_median(medians.values()), 1)
+}
+
+pub fn model_fixtures(given: Input, names: [Name]) -> List<Fixture> {
+  needed = given.tests.filter(test => names.has(test.name)).flat_map(test => test.fixtures)
+  given.fixtures.filter(fixture => needed.has(fixture.name)).sorted()
+}
+
+pub fn model_shard_ms(given: Input, names: [Name]) -> Int {
+  names.sum(name => model_test_ms(given, name))
+    + model_fixtures(given, names).sum(fixture => fixture.setup_ms)
+}
