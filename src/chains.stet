@@ -2,6 +2,7 @@
 // in any chain is a bundle by itself.
 import graph
 import ./input { Chain, Name }
+import ./turns
 
 // A test's bundle, and its turn: of two tests in a bundle, the one with the lower turn runs first.
 pub data Place { bundle: Size, turn: Size }
@@ -20,51 +21,157 @@ pub fn Place.is_before(self, other: Place) -> Bool {
   @bundle == other.bundle and @turn < other.turn
 }
 
-// Returns a place for each of `names`, which have to differ. Bundles are numbered from 0, with no
-// gaps. Chains that share a test end up in one bundle.
-pub fn place_tests(names: [Name], chains: [Chain]) -> Map<Name, Place> {
-  claim if succeeds { keeps_chains(result, chains) }
-
-  waits_for = waiting_graph(names, chains)
-  order = waits_for.reverse_toposort() catch graph.Cycle { nodes } {
-    fail Problem.circle((nodes + [nodes[0]]).reversed().map(node => names[node]))
-  }
-
-  bundles = waits_for.connected_components().labels
-  var places = Map<Name, Place>()
-  for turn, node in order { places[names[node]] = Place { bundle: bundles[node], turn } }
-
-  if not keeps_chains(places, chains) { panic("the bundles break a chain") }
-  places
-}
-
-// Has an edge from each chained test to the one before it.
-fn waiting_graph(names: [Name], chains: [Chain]) -> graph.Graph {
-  var node_of = Map<Name, Int>(), edges = List<(Int, Int)>()
-  for node, name in names { node_of[name] = node }
-
-  for chain in chains {
-    nodes = chain.map(name => node_of.get(name) else fail Problem.unknown_test(name))
-    for at in 1..nodes.size { edges.push((nodes[at], nodes[at - 1])) }
-  }
-
-  graph.Graph.from_edges(names.size, edges) else panic("a suite has under 2^30 tests and links")
-}
-
-pub fn keeps_chains(places: Map<Name, Place>, chains: [Chain]) -> Bool {
-  claim result == every chain in chains {
-    every at in 1..chain.size { are_in_order(places, chain[at - 1], chain[at]) }
-  }
-
-  for chain in chains {
-    for at in 1..chain.size {
-      if not are_in_order(places, chain[at - 1], chain[at]) { return false }
+// Returns the place of each of `names`. Bundles are numbered from 0, with no gaps. Chains that
+// share a test end up in one bundle.
+pub fn place_tests(names: [Name], chains: [Chain]) -> List<Place> {
+  proved require names.all_distinct(name => name)
+  claim if succeeds { result.size == names.size and are_listed(chains, names) }
+  claim if succeeds {
+    every a in 0..names.size {
+      every b in 0..names.size {
+        if is_link(names[a], names[b], chains) { result[a].is_before(result[b]) }
+      }
     }
   }
 
-  true
+  claim if fails Problem(problem) { is_true(problem, names, chains) }
+
+  waits_for = waiting_lists(names, chains)
+  turn_of = turns.assign(waits_for) catch turns.Circle { tests } {
+    fail Problem.circle(tests.reversed().map(test => names[test]))
+  }
+
+  bundle_of = number_bundles(waits_for)
+  List.filled_by(names.size, test => Place { bundle: bundle_of[test], turn: turn_of[test] })
 }
 
-fn are_in_order(places: Map<Name, Place>, first: Name, second: Name) -> Bool {
-  places.get(first) is some(a) and places.get(second) is some(b) and a.is_before(b)
+// For each test, the tests that come just before it in a chain.
+fn waiting_lists(names: [Name], chains: [Chain]) -> List<List<Size>> {
+  proved require names.all_distinct(name => name)
+  claim succeeds == are_listed(chains, names)
+  claim if fails Problem(problem) { is_true(problem, names, chains) }
+  claim if succeeds { result.size == names.size and turns.is_in_range(result) }
+  claim if succeeds {
+    every a in 0..names.size {
+      every b in 0..names.size { result[b].has(a) == is_link(names[a], names[b], chains) }
+    }
+  }
+
+  var numbers = Map<Name, Size>()
+  for number, name in names {
+    invariant every known, at in numbers { at < names.size and names[at] == known }
+    invariant every at in 0..number { numbers.has(names[at]) }
+
+    numbers[name] = number
+  }
+
+  var waits_for = List.filled(names.size, List<Size>())
+  for done, chain in chains {
+    invariant waits_for.size == names.size and turns.is_in_range(waits_for)
+    invariant are_listed(chains[..done], names)
+    invariant every a in 0..names.size {
+      every b in 0..names.size {
+        waits_for[b].has(a) == is_link(names[a], names[b], chains[..done])
+      }
+    }
+
+    tests = chain.map(name => numbers.get(name) else fail Problem.unknown_test(name))
+    prove every at, test in tests { test < names.size and names[test] == chain[at] }
+    for at in 1..tests.size {
+      invariant waits_for.size == names.size and turns.is_in_range(waits_for)
+      invariant every a in 0..names.size {
+        every b in 0..names.size {
+          waits_for[b].has(a)
+            == (is_link(names[a], names[b], chains[..done])
+              or any k in 1..at { chain[k - 1] == names[a] and chain[k] == names[b] })
+        }
+      }
+
+      waits_for[tests[at]].push(tests[at - 1])
+    }
+  }
+
+  waits_for
+}
+
+// Returns each test's bundle. Bundles are numbered in the order of their first tests.
+fn number_bundles(waits_for: [List<Size>]) -> List<Size> {
+  proved require turns.is_in_range(waits_for)
+  claim result.size == waits_for.size
+  claim every test, earlier_tests in waits_for {
+    every earlier in earlier_tests { result[earlier] == result[test] }
+  }
+
+  var joined = graph.UnionFind.new()
+  for test, earlier_tests in waits_for {
+    invariant every done in 0..test {
+      every each in waits_for[done] { joined.smallest_in_set(each) == joined.smallest_in_set(done) }
+    }
+
+    for at, earlier in earlier_tests {
+      invariant every done in 0..test {
+        every each in waits_for[done] {
+          joined.smallest_in_set(each) == joined.smallest_in_set(done)
+        }
+      }
+
+      invariant every each in earlier_tests[..at] {
+        joined.smallest_in_set(each) == joined.smallest_in_set(test)
+      }
+
+      _ = joined.union(test, earlier)
+    }
+  }
+
+  renumbered(joined.labels(waits_for.size))
+}
+
+// Numbers the labels from 0, in the order that they first appear.
+fn renumbered(labels: [Size]) -> List<Size> {
+  claim result.size == labels.size
+  claim every a in 0..labels.size {
+    every b in 0..labels.size { (result[a] == result[b]) == (labels[a] == labels[b]) }
+  }
+
+  var numbers = Map<Size, Size>()
+  for at, label in labels {
+    invariant every each in labels[..at] { numbers.has(each) }
+    invariant every _, number in numbers { number < numbers.size }
+    invariant every a, x in numbers {
+      every b, y in numbers {
+        if x == y { a == b }
+      }
+    }
+
+    if not numbers.has(label) { numbers[label] = numbers.size }
+  }
+
+  labels.map(label => numbers[label])
+}
+
+// True if some chain has `second` straight after `first`.
+pub spec fn is_link(first: Name, second: Name, chains: [Chain]) -> Bool {
+  any chain in chains {
+    any at in 1..chain.size { chain[at - 1] == first and chain[at] == second }
+  }
+}
+
+pub spec fn are_listed(chains: [Chain], names: [Name]) -> Bool {
+  every chain in chains {
+    every name in chain { names.has(name) }
+  }
+}
+
+// Each of these has to run before the next, and the last is the first again.
+pub spec fn is_circle(tests: [Name], chains: [Chain]) -> Bool {
+  tests.size >= 2
+    and tests[0] == tests[tests.size - 1]
+    and every at in 1..tests.size { is_link(tests[at - 1], tests[at], chains) }
+}
+
+pub spec fn is_true(problem: Problem, names: [Name], chains: [Chain]) -> Bool {
+  match problem {
+    :unknown_test(name) => not names.has(name) and any chain in chains { chain.has(name) }
+    :circle(tests) => is_circle(tests, chains)
+  }
 }

@@ -1,7 +1,8 @@
 // Each bundle's tests in the order that they run, for the tests a to e.
 fn bundles(chains: [Chain]) -> List<Text> {
   names: List<Name> = ["a", "b", "c", "d", "e"]
-  places = place_tests(names, chains)
+  placed = place_tests(names, chains)
+  places = Map.of_pairs(List.filled_by(names.size, at => (names[at], placed[at])))
   names
     .sorted_by(name => (places[name].bundle, places[name].turn))
     .chunks_by(name => places[name].bundle)
@@ -41,4 +42,24 @@ test "chains that agree with some order of the tests are never refused" (
   order: List<Name> = ["d", "b", "e", "a", "c"]
   chains: List<Chain> = links.filter(((a, b)) => a < b).map(((a, b)) => [order[a], order[b]])
   expect bundles(chains).join("").size == 5
+}
+
+test "tests share a bundle only if chains join them" (links: List<(Position, Position)>) {
+  order: List<Name> = ["d", "b", "e", "a", "c"]
+  forward = links.first_items(4).filter(((a, b)) => a < b)
+  var group: List<Int> = [0, 1, 2, 3, 4]
+  for (a, b) in forward {
+    group = group.map(each => if each == group[a] { group[b] } else { each })
+  }
+
+  chains: List<Chain> = forward.map(((a, b)) => [order[a], order[b]])
+  places = place_tests(order, chains)
+  for a in 0..5 {
+    for b in 0..5 {
+      expect (places[a].bundle == places[b].bundle) == (group[a] == group[b])
+    }
+  }
+
+  numbers = Set.of(places.map(place => place.bundle)).keys()
+  expect numbers == List.filled_by(numbers.size, at => Size(at))
 }

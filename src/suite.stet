@@ -62,12 +62,15 @@ pub fn Suite.new(given: Input) -> Suite {
 
   places = chains.place_tests(test_names, given.chains)
   new_test_ms = estimate.guess_ms(given.tests)
-  tests = given.tests.map(test => Test {
-    name: test.name,
-    ms: estimate.median(test.timings_ms) else new_test_ms,
-    is_new: test.timings_ms.is_empty(),
-    fixtures: test.fixtures,
-    place: places[test.name],
+  tests = List.filled_by(given.tests.size, at => {
+    test = given.tests[at]
+    Test {
+      name: test.name,
+      ms: estimate.median(test.timings_ms) else new_test_ms,
+      is_new: test.timings_ms.is_empty(),
+      fixtures: test.fixtures,
+      place: places[at],
+    }
   })
 
   // No shard can take longer than this, so no later sum for a shard can overflow.
