@@ -26,14 +26,7 @@ pub fn Place.is_before(self, other: Place) -> Bool {
 pub fn place_tests(names: [Name], chains: [Chain]) -> List<Place> {
   proved require names.all_distinct(name => name)
   claim if succeeds { result.size == names.size and are_listed(chains, names) }
-  claim if succeeds {
-    every a in 0..names.size {
-      every b in 0..names.size {
-        if is_link(names[a], names[b], chains) { result[a].is_before(result[b]) }
-      }
-    }
-  }
-
+  claim if succeeds { keeps_links(result, names, chains) }
   claim if fails Problem(problem) { is_true(problem, names, chains) }
 
   waits_for = waiting_lists(names, chains)
@@ -173,5 +166,31 @@ pub spec fn is_true(problem: Problem, names: [Name], chains: [Chain]) -> Bool {
   match problem {
     :unknown_test(name) => not names.has(name) and any chain in chains { chain.has(name) }
     :circle(tests) => is_circle(tests, chains)
+  }
+}
+
+pub spec fn keeps_links(places: [Place], names: [Name], chains: [Chain]) -> Bool {
+  places.size == names.size and every a in 0..names.size {
+    every b in 0..names.size {
+      if is_link(names[a], names[b], chains) { places[a].is_before(places[b]) }
+    }
+  }
+}
+
+// Turns rise along each link, so they can't come back to where they began.
+pub proof fn places_rule_out_a_circle(
+  tests: [Name],
+  names: [Name],
+  chains: [Chain],
+  places: [Place],
+) {
+  require are_listed(chains, names), keeps_links(places, names, chains)
+  claim not is_circle(tests, chains)
+
+  if is_circle(tests, chains) {
+    spec turns_taken =
+      tests.map(name => if names.find(name) is some(at) { Int(places[at].turn) } else { 0 })
+    prove every at in 1..tests.size { turns_taken[at - 1] < turns_taken[at] }
+    prove every at in 1..tests.size { turns_taken[0] < turns_taken[at] }
   }
 }

@@ -6,6 +6,7 @@ import ./estimate
 import ./input { Chain, Fixture, Input, Name }
 import ./search
 import ./suite { Suite, Test }
+import ./validity
 import ./workload { Workload }
 
 pub type Workers = Size where it >= 1
@@ -26,6 +27,9 @@ pub data Plan {
 }
 
 pub fn plan_for(given: Input, workers: Workers) -> Plan {
+  // A suite is refused if it has a mistake, and never otherwise.
+  claim succeeds == validity.is_valid(given)
+
   claim if succeeds { result.shards.size == workers }
   claim if succeeds { given.tests.all_distinct(test => test.name) }
 
@@ -58,6 +62,7 @@ pub fn plan_for(given: Input, workers: Workers) -> Plan {
   claim if succeeds { is_slowest(result.predicted_ms, result.shards) }
 
   normalized = given.normalized()
+  proof validity.normalizing_keeps_validity(given, normalized)
   suite = Suite(normalized)
   prove every name: Name {
     suite.tests.count(test => test.name == name) == Int(given.tests.any(test => test.name == name))

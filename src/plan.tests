@@ -1,3 +1,4 @@
+import ./chains
 import ./samples { HandCount }
 import ./suites { SampleInput, model_fixtures, model_shard_ms, model_test_ms, shuffled }
 
@@ -48,4 +49,63 @@ test "the longest suite that's allowed can be planned" {
     List.filled_by(count, at => input.Test { name: "{at}", timings_ms: [ms], fixtures: ["f"] })
   plan = plan_for(Input { fixtures: [Fixture { name: "f", setup_ms: ms }], tests }, 2)
   expect plan.predicted_ms == (count.ceil_div(2) + 1) * ms
+}
+
+// With so few names, repeats, unknown names and circles are all common.
+type Letter = a | b | c
+data RoughTest { name: Letter, fixture: Letter? }
+data RoughInput { fixtures: [Letter?; 3], tests: [RoughTest?; 3], chains: [[Letter?; 3]; 2] }
+
+fn names_of(letters: [Letter?]) -> List<Name> {
+  letters.filter_map(each => each.map(letter => Name(letter.name)))
+}
+
+fn RoughInput.input(self) -> Input {
+  Input {
+    fixtures: names_of(@fixtures).map(name => Fixture { name, setup_ms: 1 }),
+    tests: @tests
+      .filter_map(each => each)
+      .map(test => input.Test { name: Name(test.name.name), fixtures: names_of([test.fixture]) }),
+    chains: @chains.map(chain => names_of(chain)),
+  }
+}
+
+fn can_be_run(given: Input) -> Bool {
+  tests = given.tests.map(test => test.name)
+  fixtures = given.fixtures.map(fixture => fixture.name)
+  Set.of(tests).size == tests.size
+    and Set.of(fixtures).size == fixtures.size
+    and given.tests.all(test => test.fixtures.all(name => fixtures.has(name)))
+    and ["abc", "acb", "bac", "bca", "cab", "cba"].any(order => given.chains.all(chain => {
+      chain
+        == tests.sorted_by(name => order.find(name[0]) else never).filter(name => chain.has(name))
+    }))
+}
+
+test "a suite gets a plan exactly when its tests can be run in some order" (rough: RoughInput) {
+  given = rough.input()
+  if can_be_run(given) {
+    expect plan_for(given, 2) succeeds
+  } else {
+    expect plan_for(given, 2) fails
+  }
+}
+
+test "overlapping chains get a plan, unless they contradict each other" {
+  choices: List<Chain> = [
+    ["a", "b"],
+    ["b", "a"],
+    ["b", "c"],
+    ["c", "a"],
+    ["a", "c"],
+    ["c", "c"],
+    ["a", "b", "c"],
+  ]
+  tests = names_of([:a, :b, :c]).map(name => input.Test { name })
+  given = Input { tests, chains: [each(choices), each(choices), each(choices)] }
+  if can_be_run(given) {
+    expect plan_for(given, 2) succeeds
+  } else {
+    expect plan_for(given, 2) fails chains.Problem.circle(_)
+  }
 }

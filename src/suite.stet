@@ -2,6 +2,7 @@
 import ./chains
 import ./estimate
 import ./input { Chain, Fixture, Input, Milliseconds, Name }
+import ./validity
 
 pub data Test {
   name: Name,
@@ -46,6 +47,7 @@ pub fn Suite.new(given: Input) -> Suite {
   }
 
   claim if succeeds { places_keep_chains(result.tests, given.chains) }
+  claim succeeds == validity.is_valid(given)
 
   test_names = given.tests.map(test => test.name)
   _ = distinct_names(test_names) catch Repeated { name } { fail Problem.repeated_test(name) }
@@ -75,7 +77,16 @@ pub fn Suite.new(given: Input) -> Suite {
 
   // No shard can take longer than this, so no later sum for a shard can overflow.
   serial_ms = tests.sum(test => i128(test.ms)) + given.fixtures.sum(each => i128(each.setup_ms))
+  prove tests.map(test => test.ms)
+    == given.tests.map(test => estimate.expected_ms(test, given.tests))
+  prove serial_ms == validity.serial_ms(given)
   if serial_ms > input.max_ms { fail Problem.too_long }
+
+  prove every circle: List<Name> { not chains.is_circle(circle, given.chains) } by {
+    if chains.is_circle(circle, given.chains) {
+      chains.places_rule_out_a_circle(circle, test_names, given.chains, places)
+    }
+  }
 
   Suite { fixtures: given.fixtures, tests }
 }
