@@ -1,11 +1,11 @@
 // Turns the search's choices into shards. The search only says which shard each bundle is on, so a
 // mistake there can make a plan slow, but can't lose a test, break a chain or miscount a time.
-part rules
+part rules, proofs/plan
 
 import ./estimate
 import ./input { Chain, Fixture, Input, Name }
 import ./search
-import ./suite { Suite, Test }
+import ./suite { Suite, Test, is_needed, true_ms }
 import ./validity
 import ./workload { Workload }
 
@@ -59,6 +59,12 @@ pub fn plan_for(given: Input, workers: Workers) -> Plan {
     }
   }
 
+  claim if succeeds {
+    every shard in result.shards {
+      shard.predicted_ms == alone_ms(shard.tests.map(test => test.name), given)
+    }
+  }
+
   claim if succeeds { is_slowest(result.predicted_ms, result.shards) }
 
   normalized = given.normalized()
@@ -77,7 +83,15 @@ pub fn plan_for(given: Input, workers: Workers) -> Plan {
     prove tidied.has(normalized.tests[at])
   }
 
-  Plan(suite, workers)
+  planned = Plan(suite, workers)
+  prove every at, shard in planned.shards {
+    shard.predicted_ms == alone_ms(shard.tests.map(test => test.name), given)
+  } by {
+    shard_has_no_repeats(planned.shards, at)
+    time_is_as_given(shard.tests, given)
+  }
+
+  planned
 }
 
 pub proof fn shuffling_keeps_the_plan(a: Input, b: Input, moved: [input.Test], workers: Workers) {

@@ -33,18 +33,27 @@ spec fn is_as_given(test: Test, given: Input) -> Bool {
   }
 }
 
-// The time of these tests, and of each fixture that any of them needs.
-spec fn true_ms(tests: [Test], fixtures: [Fixture]) -> Int {
-  tests.sum(test => test.ms)
-    + fixtures.sum(fixture => if is_needed(fixture, tests) { fixture.setup_ms } else { 0 })
+// How long the tests with these names take on one shard, worked out from what the user gave.
+pub spec fn alone_ms(names: [Name], given: Input) -> Int {
+  named_tests_ms(names, given) + given.fixtures.sum(fixture => {
+    if is_needed_by(names, fixture, given) { fixture.setup_ms } else { 0 }
+  })
+}
+
+spec fn named_tests_ms(names: [Name], given: Input) -> Int {
+  given.tests.sum(test => if names.has(test.name) {
+    estimate.expected_ms(test, given.tests)
+  } else {
+    0
+  })
+}
+
+spec fn is_needed_by(names: [Name], fixture: Fixture, given: Input) -> Bool {
+  any test in given.tests { names.has(test.name) and test.fixtures.has(fixture.name) }
 }
 
 spec fn lists_its_fixtures(shard: Shard, fixtures: [Fixture]) -> Bool {
   is_permutation(shard.fixtures, fixtures.filter(fixture => is_needed(fixture, shard.tests)))
-}
-
-spec fn is_needed(fixture: Fixture, tests: [Test]) -> Bool {
-  any test in tests { test.fixtures.has(fixture.name) }
 }
 
 spec fn is_slowest(ms: Int, shards: [Shard]) -> Bool {

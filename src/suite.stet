@@ -103,6 +103,16 @@ pub spec fn places_keep_chains(tests: [Test], all_chains: [Chain]) -> Bool {
   }
 }
 
+// The time of these tests, and of each fixture that any of them needs.
+pub spec fn true_ms(tests: [Test], fixtures: [Fixture]) -> Int {
+  tests.sum(test => test.ms)
+    + fixtures.sum(fixture => if is_needed(fixture, tests) { fixture.setup_ms } else { 0 })
+}
+
+pub spec fn is_needed(fixture: Fixture, tests: [Test]) -> Bool {
+  any test in tests { test.fixtures.has(fixture.name) }
+}
+
 data Repeated { name: Name }
 
 fn distinct_names(names: [Name]) -> Set<Name> {
