@@ -1,6 +1,8 @@
 // The suite as the search sees it: bundles and fixtures, by number.
-import ./input { Name }
-import ./suite { Suite }
+part proofs/workload
+
+import ./input { Fixture, Name }
+import ./suite { Suite, Test, is_needed, true_ms }
 
 pub data Bundle {
   ms: Int,               // Its tests' time, without any setup.
@@ -16,24 +18,87 @@ pub data Hand { bundles: List<Size> = [], ms: Int = 0 }
 // Fixtures are numbered from the slowest. Those that take no time are left out, since there's
 // nothing to gain by sharing them.
 pub fn Workload.new(suite: Suite) -> Workload {
+  claim result.is_timed_as(suite)
+
   slow_fixtures = suite.fixtures.filter(each => each.setup_ms > 0).sorted_by(each => -each.setup_ms)
   var numbers = Map<Name, Size>()
-  for number, fixture in slow_fixtures { numbers[fixture.name] = number }
+  prove slow_fixtures.all_distinct(fixture => fixture.name)
+  for number, fixture in slow_fixtures {
+    invariant every name, at in numbers { at < number and slow_fixtures[at].name == name }
+    invariant every at in 0..number { numbers.get(slow_fixtures[at].name) == at }
 
-  var bundles = List<Bundle>()
-  for test in suite.tests {
-    bundles.grow_to(test.place.bundle + 1, Bundle { ms: 0, fixtures: [] })
-    edit bundle = bundles[test.place.bundle]
-    bundle.ms += test.ms
-    bundle.fixtures.append(test.fixtures.filter_map(name => numbers.get(name)))
+    numbers[fixture.name] = number
   }
 
-  for edit bundle in bundles {
+  var bundles = List<Bundle>()
+  for done, test in suite.tests {
+    invariant every each in suite.tests[..done] { each.place.bundle < bundles.size }
+    invariant every number, each in bundles {
+      describes(each, tests_of(number, suite.tests[..done]), slow_fixtures)
+    }
+
+    prove every number in bundles.size..=test.place.bundle {
+      tests_of(number, suite.tests[..done]).size == 0
+    }
+
+    bundles.grow_to(test.place.bundle + 1, Bundle { ms: 0, fixtures: [] })
+    prove every number, each in bundles {
+      describes(each, tests_of(number, suite.tests[..done]), slow_fixtures)
+    }
+
+    needed = test.fixtures.filter_map(name => numbers.get(name))
+    prove every at in needed { at < slow_fixtures.size }
+    prove every at, fixture in slow_fixtures { needed.has(at) == test.fixtures.has(fixture.name) }
+    edit bundle = bundles[test.place.bundle]
+    bundle.ms += test.ms
+    bundle.fixtures.append(needed)
+    prove describes(
+      bundle,
+      tests_of(test.place.bundle, suite.tests[..done]) + [test],
+      slow_fixtures,
+    )
+    prove every number in 0..bundles.size {
+      identical(
+        tests_of(number, suite.tests[..done + 1]),
+        tests_of(number, suite.tests[..done])
+          + if number == test.place.bundle { [test] } else { [] },
+      )
+    }
+  }
+
+  for done, edit bundle in bundles {
+    invariant every number, each in bundles {
+      describes(each, tests_of(number, suite.tests), slow_fixtures)
+    }
+
+    invariant every each in bundles[..done] { each.fixtures.all_distinct(fixture => fixture) }
+
     bundle.fixtures.sort()
     bundle.fixtures.dedup()
   }
 
+  prove every number, bundle in bundles {
+    bundle.ms + bundle.fixtures.sum(at => slow_fixtures[at].setup_ms)
+      == true_ms(tests_of(number, suite.tests), suite.fixtures)
+  } by {
+    setup_adds_up(bundle.fixtures, slow_fixtures, tests_of(number, suite.tests))
+    free_fixtures_add_nothing(suite.fixtures, slow_fixtures, tests_of(number, suite.tests))
+  }
+
   Workload { setup_ms: slow_fixtures.map(fixture => Int(fixture.setup_ms)), bundles }
+}
+
+// Each bundle takes as long by itself as its tests do with the fixtures that they need.
+pub spec fn Workload.is_timed_as(self, suite: Suite) -> Bool {
+  every number, bundle in @bundles {
+    (every fixture in bundle.fixtures { fixture < @setup_ms.size })
+      and bundle.ms + bundle.fixtures.sum(fixture => @setup_ms[fixture])
+        == true_ms(tests_of(number, suite.tests), suite.fixtures)
+  }
+}
+
+pub spec fn tests_of(bundle: Int, tests: [Test]) -> [Test] {
+  tests.filter(test => test.place.bundle == bundle)
 }
 
 // How long a bundle takes on a shard of its own.
