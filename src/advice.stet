@@ -16,6 +16,9 @@ pub fn advise(given: Input, current: Plan) -> Advice {
       and if result is :helps(ms) { ms == larger.predicted_ms }
   }
 
+  // The tests that are blamed are the plan's bottleneck, which no count of workers can beat.
+  claim if succeeds and result is :cannot_help(tests) { current.bottleneck == tests }
+
   larger_ms = plan_for(given, current.shards.size + 1).predicted_ms
   if larger_ms < current.predicted_ms { return :helps(larger_ms) }
   if current.bottleneck is some(tests) { :cannot_help(tests) } else { :no_faster_plan_found }

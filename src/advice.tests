@@ -1,3 +1,6 @@
+import ./samples { HandCount }
+import ./suites { SampleInput, model_groups, model_shard_ms }
+
 fn advice_for(given: Input, workers: Size) -> Advice { advise(given, plan_for(given, workers)) }
 
 fn with_database(timings_ms: [input.Milliseconds]) -> Input {
@@ -30,4 +33,24 @@ test "one more worker may not help where two would" {
 
 test "an empty suite needs no more workers" {
   expect advice_for(Input { tests: [] }, 1) == :no_faster_plan_found
+}
+
+test "tests are blamed exactly when they take the whole time by themselves" (
+  sample: SampleInput,
+  workers: HandCount,
+) {
+  given = sample.input()
+  current = plan_for(given, workers)
+  culprits =
+    model_groups(given).filter(group => model_shard_ms(given, group) == current.predicted_ms)
+  :cannot_help(blamed) = advise(given, current) else {
+    expect culprits.is_empty()
+    return
+  }
+
+  expect culprits.has(blamed.sorted())
+  expect plan_for(given, given.tests.size + 1).predicted_ms == current.predicted_ms
+
+  // The report names a chain by the first of these.
+  expect given.chains.all(chain => chain.starts_with(blamed.filter(name => chain.has(name))))
 }

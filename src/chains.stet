@@ -1,5 +1,7 @@
 // Joins chained tests into bundles. A bundle is never split between shards, and a test that isn't
 // in any chain is a bundle by itself.
+part proofs/chains
+
 import graph
 import ./input { Chain, Name }
 import ./turns
@@ -27,6 +29,20 @@ pub fn place_tests(names: [Name], chains: [Chain]) -> List<Place> {
   proved require names.all_distinct(name => name)
   claim if succeeds { result.size == names.size and are_listed(chains, names) }
   claim if succeeds { keeps_links(result, names, chains) }
+
+  // Tests are only bundled if chains join them.
+  claim if succeeds {
+    every side: List<Name> {
+      if splits_no_chain(side, chains) {
+        every a in 0..names.size {
+          every b in 0..names.size {
+            if result[a].bundle == result[b].bundle { side.has(names[a]) == side.has(names[b]) }
+          }
+        }
+      }
+    }
+  }
+
   claim if fails Problem(problem) { is_true(problem, names, chains) }
 
   waits_for = waiting_lists(names, chains)
@@ -35,6 +51,14 @@ pub fn place_tests(names: [Name], chains: [Chain]) -> List<Place> {
   }
 
   bundle_of = number_bundles(waits_for)
+  prove every side: List<Name> {
+    if splits_no_chain(side, chains) {
+      splits_no_bundle(names.map(name => side.has(name)), bundle_of)
+    }
+  } by {
+    prove splits_no_wait(names.map(name => side.has(name)), waits_for)
+  }
+
   List.filled_by(names.size, test => Place { bundle: bundle_of[test], turn: turn_of[test] })
 }
 
@@ -95,13 +119,19 @@ fn number_bundles(waits_for: [List<Size>]) -> List<Size> {
     every earlier in earlier_tests { result[earlier] == result[test] }
   }
 
+  claim every side: List<Bool> {
+    if splits_no_wait(side, waits_for) { splits_no_bundle(side, result) }
+  }
+
   var joined = graph.UnionFind.new()
   for test, earlier_tests in waits_for {
+    invariant joins_only_waits(joined, waits_for)
     invariant every done in 0..test {
       every each in waits_for[done] { joined.smallest_in_set(each) == joined.smallest_in_set(done) }
     }
 
     for at, earlier in earlier_tests {
+      invariant joins_only_waits(joined, waits_for)
       invariant every done in 0..test {
         every each in waits_for[done] {
           joined.smallest_in_set(each) == joined.smallest_in_set(done)
@@ -177,20 +207,9 @@ pub spec fn keeps_links(places: [Place], names: [Name], chains: [Chain]) -> Bool
   }
 }
 
-// Turns rise along each link, so they can't come back to where they began.
-pub proof fn places_rule_out_a_circle(
-  tests: [Name],
-  names: [Name],
-  chains: [Chain],
-  places: [Place],
-) {
-  require are_listed(chains, names), keeps_links(places, names, chains)
-  claim not is_circle(tests, chains)
-
-  if is_circle(tests, chains) {
-    spec turns_taken =
-      tests.map(name => if names.find(name) is some(at) { Int(places[at].turn) } else { 0 })
-    prove every at in 1..tests.size { turns_taken[at - 1] < turns_taken[at] }
-    prove every at in 1..tests.size { turns_taken[0] < turns_taken[at] }
+// Each chain has all of its tests in `side`, or none.
+pub spec fn splits_no_chain(side: [Name], chains: [Chain]) -> Bool {
+  every chain in chains {
+    every at in 1..chain.size { side.has(chain[at - 1]) == side.has(chain[at]) }
   }
 }

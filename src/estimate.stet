@@ -36,6 +36,8 @@ pub fn median(timings: [Milliseconds]) -> Milliseconds? {
 
 // The time that a plan has to give `test`, which is one of `all_tests`.
 pub spec fn expected_ms(test: Test, all_tests: [Test]) -> Int {
+  claim result >= 0
+
   if test.timings_ms.size > 0 { middle(test.timings_ms) } else { expected_new_ms(all_tests) }
 }
 
@@ -50,6 +52,9 @@ spec fn medians(tests: [Test]) -> [Int] {
 // The median, defined by counting and not by sorting.
 spec fn middle(times: [Int]) -> Int {
   opaque
+
+  claim if times.all(ms => ms >= 0) { result >= 0 }
+
   half = times.size / 2
   if times.size % 2 == 1 { return ranked(times, half) }
   (ranked(times, half - 1) + ranked(times, half)).ceil_div(2)
@@ -57,6 +62,9 @@ spec fn middle(times: [Int]) -> Int {
 
 spec fn ranked(times: [Int], rank: Int) -> Int {
   opaque
+
+  claim result == 0 or times.has(result)
+
   if times.find_where(ms => has_rank(ms, rank, times)) is some(at) { times[at] } else { 0 }
 }
 

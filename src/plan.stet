@@ -2,12 +2,13 @@
 // mistake there can make a plan slow, but can't lose a test, break a chain or miscount a time.
 part rules, proofs/plan
 
+import ./chains { splits_no_chain }
 import ./estimate
 import ./input { Chain, Fixture, Input, Name }
 import ./search
-import ./suite { Suite, Test, is_needed, true_ms }
+import ./suite { Suite, Test, bundles_only_chains, is_needed, true_ms }
 import ./validity
-import ./workload { Workload }
+import ./workload { Workload, tests_of }
 
 pub type Workers = Size where it >= 1
 
@@ -67,6 +68,10 @@ pub fn plan_for(given: Input, workers: Workers) -> Plan {
 
   claim if succeeds { is_slowest(result.predicted_ms, result.shards) }
 
+  claim if succeeds and result.bottleneck is some(names) {
+    is_bottleneck(names, result.predicted_ms, given)
+  }
+
   normalized = given.normalized()
   proof validity.normalizing_keeps_validity(given, normalized)
   suite = Suite(normalized)
@@ -91,6 +96,21 @@ pub fn plan_for(given: Input, workers: Workers) -> Plan {
     time_is_as_given(shard.tests, given)
   }
 
+  prove every side: List<Name> {
+    if splits_no_chain(side, given.chains) { splits_no_chain(side, normalized.chains) }
+  }
+
+  prove suite.tests.all_distinct(test => test.name)
+  prove every number: Size {
+    if planned.bottleneck is some(names) and is_bundle(names, number, planned.predicted_ms, suite) {
+      is_bottleneck(names, planned.predicted_ms, given)
+    }
+  } by {
+    if planned.bottleneck is some(names) {
+      bundle_is_bottleneck(names, number, planned.predicted_ms, suite, given)
+    }
+  }
+
   planned
 }
 
@@ -100,6 +120,19 @@ pub proof fn shuffling_keeps_the_plan(a: Input, b: Input, moved: [input.Test], w
   claim if plan_for(a, workers) returns plan { identical(plan_for(b, workers), plan) }
 
   if a.tests.all_distinct(test => test.name) { input.normalizing_undoes_a_shuffle(a, b, moved) }
+}
+
+// Whoever is told of a bottleneck can stop adding workers.
+pub proof fn no_plan_beats_a_bottleneck(given: Input, workers: Workers, other_workers: Workers) {
+  claim if plan_for(given, workers) returns plan and plan.bottleneck is not none {
+    if plan_for(given, other_workers) returns other { other.predicted_ms >= plan.predicted_ms }
+  }
+
+  if plan_for(given, workers) returns plan and plan.bottleneck is some(names) {
+    if plan_for(given, other_workers) returns other {
+      some_shard_has_the_bottleneck(names, plan.predicted_ms, other.shards, given)
+    }
+  }
 }
 
 fn Plan.new(suite: Suite, workers: Workers) -> Plan {
@@ -115,6 +148,9 @@ fn Plan.new(suite: Suite, workers: Workers) -> Plan {
 
   claim every shard in result.shards { shard.predicted_ms == true_ms(shard.tests, suite.fixtures) }
   claim every shard in result.shards { lists_its_fixtures(shard, suite.fixtures) }
+  claim if result.bottleneck is some(names) {
+    any number: Size { is_bundle(names, number, result.predicted_ms, suite) }
+  }
 
   work = Workload(suite)
   var shard_of = List<Size>.filled(work.bundles.size, 0)
@@ -128,9 +164,16 @@ fn Plan.new(suite: Suite, workers: Workers) -> Plan {
 }
 
 fn find_bottleneck(suite: Suite, work: Workload, plan_ms: Int) -> List<Name>? {
+  proved require work.is_timed_as(suite)
+  claim if result is some(names) {
+    any number: Size { is_bundle(names, number, plan_ms, suite) }
+  }
+
   longest = try work.bundles.find_where(bundle => work.alone_ms(bundle) == plan_ms)
   tests = suite.tests.filter(test => test.place.bundle == longest)
-  tests.sorted_by(test => test.place.turn).map(test => test.name)
+  names = tests.sorted_by(test => test.place.turn).map(test => test.name)
+  prove is_bundle(names, longest, plan_ms, suite)
+  names
 }
 
 // Returns each worker's tests, in the order to run them. `shard_of` is indexed by bundle.

@@ -52,6 +52,26 @@ spec fn is_needed_by(names: [Name], fixture: Fixture, given: Input) -> Bool {
   any test in given.tests { names.has(test.name) and test.fixtures.has(fixture.name) }
 }
 
+// These tests take `ms` by themselves, and can't be parted without breaking a chain.
+pub spec fn is_bottleneck(names: [Name], ms: Int, given: Input) -> Bool {
+  alone_ms(names, given) == ms
+    and (every name in names {
+      any test in given.tests { test.name == name }
+    })
+    and every side: List<Name> {
+      if splits_no_chain(side, given.chains) {
+        every a in names {
+          every b in names { side.has(a) == side.has(b) }
+        }
+      }
+    }
+}
+
+spec fn is_bundle(names: [Name], number: Int, ms: Int, suite: Suite) -> Bool {
+  is_permutation(names, tests_of(number, suite.tests).map(test => test.name))
+    and true_ms(tests_of(number, suite.tests), suite.fixtures) == ms
+}
+
 spec fn lists_its_fixtures(shard: Shard, fixtures: [Fixture]) -> Bool {
   is_permutation(shard.fixtures, fixtures.filter(fixture => is_needed(fixture, shard.tests)))
 }

@@ -47,6 +47,7 @@ pub fn Suite.new(given: Input) -> Suite {
   }
 
   claim if succeeds { places_keep_chains(result.tests, given.chains) }
+  claim if succeeds { bundles_only_chains(result.tests, given.chains) }
   claim succeeds == validity.is_valid(given)
 
   test_names = given.tests.map(test => test.name)
@@ -97,6 +98,18 @@ pub spec fn places_keep_chains(tests: [Test], all_chains: [Chain]) -> Bool {
       every a in tests {
         every b in tests {
           if a.name == chain[at - 1] and b.name == chain[at] { a.place.is_before(b.place) }
+        }
+      }
+    }
+  }
+}
+
+pub spec fn bundles_only_chains(tests: [Test], all_chains: [Chain]) -> Bool {
+  every side: List<Name> {
+    if chains.splits_no_chain(side, all_chains) {
+      every a in tests {
+        every b in tests {
+          if a.place.bundle == b.place.bundle { side.has(a.name) == side.has(b.name) }
         }
       }
     }

@@ -73,3 +73,15 @@ pub fn model_shard_ms(given: Input, names: [Name]) -> Int {
   names.sum(name => model_test_ms(given, name))
     + model_fixtures(given, names).sum(fixture => fixture.setup_ms)
 }
+
+// The groups of tests that have to share a worker, each sorted by name.
+pub fn model_groups(given: Input) -> List<List<Name>> {
+  var groups: List<List<Name>> = given.tests.map(test => [test.name])
+  for chain in given.chains {
+    joined = groups.filter(group => group.any(name => chain.has(name))).flat_map(group => group)
+    groups.retain(group => not group.any(name => chain.has(name)))
+    if not joined.is_empty() { groups.push(joined.sorted()) }
+  }
+
+  groups.sorted()
+}

@@ -51,3 +51,51 @@ proof fn tests_time_is_as_given(tests: [Test], given: Input) {
     }
   }
 }
+
+proof fn bundle_is_bottleneck(names: [Name], number: Int, ms: Int, suite: Suite, given: Input) {
+  require is_bundle(names, number, ms, suite), given.tests.all_distinct(test => test.name)
+  require every test in suite.tests { is_as_given(test, given) }
+  require is_permutation(suite.fixtures, given.fixtures),
+    bundles_only_chains(suite.tests, given.chains)
+  claim is_bottleneck(names, ms, given)
+
+  spec tests = tests_of(number, suite.tests)
+  time_is_as_given(tests, given)
+  prove every name: Name { names.has(name) == tests.map(test => test.name).has(name) }
+  more_tests_take_longer(names, tests.map(test => test.name), given)
+  more_tests_take_longer(tests.map(test => test.name), names, given)
+}
+
+proof fn more_tests_take_longer(few: [Name], more: [Name], given: Input) {
+  require every name in few { more.has(name) }
+  claim alone_ms(few, given) <= alone_ms(more, given)
+
+  prove every test in given.tests { estimate.expected_ms(test, given.tests) >= 0 }
+  prove named_tests_ms(few, given) <= named_tests_ms(more, given)
+  prove every fixture in given.fixtures {
+    if is_needed_by(few, fixture, given) { is_needed_by(more, fixture, given) }
+  }
+}
+
+proof fn some_shard_has_the_bottleneck(names: [Name], ms: Int, shards: [Shard], given: Input) {
+  require is_bottleneck(names, ms, given), keeps_chains(shards, given.chains), shards.size > 0
+  require chains.are_listed(given.chains, given.tests.map(test => test.name))
+  require every name: Name {
+    times_run(shards, name) == Int(given.tests.any(test => test.name == name))
+  }
+
+  claim any shard in shards { alone_ms(shard.tests.map(test => test.name), given) >= ms }
+
+  prove every listed in given.tests {
+    any shard in shards {
+      any test in shard.tests { test.name == listed.name }
+    }
+  } by {
+    prove times_run(shards, listed.name) == 1
+  }
+
+  spec home = shards.find_where(shard => shard.tests.any(test => names.has(test.name))) else 0
+  spec side = shards[home].tests.map(test => test.name)
+  prove splits_no_chain(side, given.chains)
+  more_tests_take_longer(names, side, given)
+}
