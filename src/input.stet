@@ -25,7 +25,19 @@ pub Fixture is Ordered
 pub Input is Json
 
 // Unknown fields are refused, because a misspelled "chains" would otherwise split a chain.
-pub fn parse(source: [u8]) -> Input { json.decode_strict<Input>(source) }
+pub fn parse(source: [u8]) -> Input {
+  claim if succeeds { is_written_in(source, result) }
+  claim every given: Input {
+    if is_written_in(source, given) { succeeds and result == given }
+  }
+
+  json.decode_strict<Input>(source)
+}
+
+// A byte-order mark at the start is skipped.
+spec fn is_written_in(source: [u8], given: Input) -> Bool {
+  is_utf8(json.unmarked(source)) and json.means_strictly(json.unmarked(source), given)
+}
 
 // Sorts every list whose order has no meaning, which is all but the inside of a chain.
 pub fn Input.normalized(self) -> Input {

@@ -9,6 +9,7 @@ import ./input
 import ./plan
 import ./report
 import ./suite
+import ./validity
 
 // Each worker gets a shard, even an empty one, so a mistyped count could otherwise fill the memory.
 type Workers = Int where 1 <= it <= 1_000_000
@@ -32,6 +33,23 @@ const unreadable_input = 2
 const lost_output = 3
 
 fn output_for(source: [u8], options: Options) -> Text {
+  // Input is only refused if it isn't a valid suite.
+  claim succeeds == (input.parse(source) returns given and validity.is_valid(given))
+
+  // Each worker's list, and the JSON, come from the one plan that the suite has.
+  claim if succeeds {
+    input.parse(source) returns given
+      and plan.plan_for(given, options.workers) returns planned
+      and if options.shard is some(number) {
+        report.lists_tests(result, planned.shards[number - 1])
+      } else if options.json {
+        advice.advise(given, planned) returns advised
+          and report.is_json_of(result, planned, advised)
+      } else {
+        true
+      }
+  }
+
   given = input.parse(source)
   planned = plan.plan_for(given, options.workers)
   if options.shard is some(number) { return report.test_names(planned.shards[number - 1]) }
@@ -46,6 +64,20 @@ fn report_error(exit_code: u8, message: Str) -> u8 {
 }
 
 fn main() -> u8 {
+  claim before output_for(source, options) {
+    (any cli.read<Options>(_, _, _, _, _) returned asked { identical(asked, options) })
+      and any io.Reader.read_all(_, _) returned contents { contents == source }
+  }
+
+  // Once the command line is accepted, exiting with 0 means that the whole output was written.
+  claim if result == 0 {
+    after cli.read<Options>(_, _, _, _, _) returned _ { output_for returned _ }
+  }
+
+  claim if result == 0 {
+    every output_for(_, _) returned output { io.printed() == output.bytes }
+  }
+
   options = cli.read<Options>("shard-plan") catch e { return cli.report(e) }
   source = io.reader_or_stdin(options.file?.path()).read_all() catch e {
     return report_error(unreadable_input, "{e}")

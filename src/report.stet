@@ -57,7 +57,37 @@ fn row(kind: Str, ms: Int, name: Str, width: Size) -> Text {
 
 fn milliseconds(ms: Int) -> Text { "{ms.with_commas()} ms" }
 
-pub fn test_names(shard: Shard) -> Text { shard.tests.map(test => "{test.name}\n").join("") }
+pub fn test_names(shard: Shard) -> Text {
+  claim lists_tests(result, shard)
+
+  var out = ""
+  for at, test in shard.tests {
+    invariant out.parts('\n') == shard.tests[..at].map(each => each.name.bytes) + [[]]
+    invariant out.size == 0 or out[out.size - 1] == '\n'
+
+    proof adding_a_line(out, test.name)
+    out.add("{test.name}\n")
+  }
+
+  out
+}
+
+// Cutting `output` at its line breaks gives the shard's tests in order, and nothing after the last.
+pub spec fn lists_tests(output: [u8], shard: Shard) -> Bool {
+  output.parts('\n') == shard.tests.map(test => test.name.bytes) + [[]]
+}
+
+proof fn adding_a_line(lines: [u8], line: [u8]) {
+  require lines.size == 0 or lines[lines.size - 1] == '\n', not line.has('\n')
+  claim (lines + line + ['\n']).parts('\n')
+    == lines.parts('\n')[..lines.parts('\n').size - 1] + [line, []]
+
+  parts_join(line, '\n', [])
+  if lines.size > 0 {
+    parts_join(lines[..lines.size - 1], '\n', [])
+    parts_join(lines[..lines.size - 1], '\n', line + ['\n'])
+  }
+}
 
 // These are apart from the plan's own types, so that a change to those can't change the output.
 data PlanJson is Json { predicted_ms: Int, another_worker: AdviceJson, shards: List<ShardJson> }
@@ -66,6 +96,8 @@ data ShardJson { shard: Int, predicted_ms: Int, fixtures: List<Fixture>, tests: 
 data TestJson { name: Name, predicted_ms: Int, is_new: Bool }
 
 pub fn json_text(plan: Plan, advice: Advice) -> Text {
+  claim is_json_of(result, plan, advice)
+
   another_worker = match advice {
     :helps(ms) => AdviceJson { helps: true, saves_ms: plan.predicted_ms - ms }
     :cannot_help(tests) => AdviceJson { helps: false, saves_ms: 0, bottleneck: tests }
@@ -73,7 +105,11 @@ pub fn json_text(plan: Plan, advice: Advice) -> Text {
   }
 
   shards = List.filled_by(plan.shards.size, at => shard_json(plan.shards[at], number: at + 1))
-  json.encode(PlanJson { predicted_ms: plan.predicted_ms, another_worker, shards }) + "\n"
+  written = PlanJson { predicted_ms: plan.predicted_ms, another_worker, shards }
+  prove tells_plan(written, plan) and tells_advice(written.another_worker, plan, advice)
+  output = json.encode(written) + "\n"
+  prove json.means(output, written)
+  output
 }
 
 fn shard_json(shard: Shard, number: Int) -> ShardJson {
@@ -87,4 +123,34 @@ fn shard_json(shard: Shard, number: Int) -> ShardJson {
       is_new: test.is_new,
     }),
   }
+}
+
+pub spec fn is_json_of(output: [u8], plan: Plan, advice: Advice) -> Bool {
+  any written: PlanJson {
+    json.means(output, written)
+      and tells_plan(written, plan)
+      and tells_advice(written.another_worker, plan, advice)
+  }
+}
+
+spec fn tells_plan(written: PlanJson, plan: Plan) -> Bool {
+  written.predicted_ms == plan.predicted_ms
+    and written.shards.size == plan.shards.size
+    and every at, shard in written.shards {
+      shard.shard == at + 1
+        and shard.predicted_ms == plan.shards[at].predicted_ms
+        and shard.fixtures == plan.shards[at].fixtures
+        and shard.tests.map(test => (test.name, test.predicted_ms, test.is_new))
+          == plan.shards[at].tests.map(test => (test.name, Int(test.ms), test.is_new))
+    }
+}
+
+spec fn tells_advice(written: AdviceJson, plan: Plan, advice: Advice) -> Bool {
+  written.helps == (advice is :helps(_))
+    and written.saves_ms == (if advice is :helps(ms) { plan.predicted_ms - ms } else { 0 })
+    and if advice is :cannot_help(tests) {
+      written.bottleneck == tests
+    } else {
+      written.bottleneck is none
+    }
 }
