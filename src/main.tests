@@ -1,5 +1,9 @@
 // These tests run the real main on a simulated machine.
+import json { Json }
 import server/scenarios { CommandResult, run_command, start_command }
+import ./input { Fixture, Input, Name }
+import ./samples { HandCount }
+import ./suites { SampleInput, model_fixtures, model_shard_ms, model_test_ms, seeded, shuffled }
 
 const shop: [u8] = embed "../examples/shop.json"
 
@@ -67,6 +71,120 @@ test "--json prints the plan and the advice" with scenarios {
     expect run_command("-w 2 --json", input: suite_json).stdout
       .contains(`"another_worker":{"helps":false,"saves_ms":0,"bottleneck":["a"]}`)
   })
+}
+
+// The JSON output as README.md describes it.
+data PrintedPlan is Json {
+  predicted_ms: Int,
+  another_worker: PrintedAdvice,
+  shards: List<PrintedShard>,
+}
+
+data PrintedAdvice { helps: Bool, saves_ms: Int, bottleneck: List<Name>? = none }
+
+data PrintedShard {
+  shard: Int,
+  predicted_ms: Int,
+  fixtures: List<Fixture>,
+  tests: List<PrintedTest>,
+}
+
+data PrintedTest { name: Name, predicted_ms: Int, is_new: Bool }
+
+fn printed(options: Str, given: Input) -> Text {
+  ran = run_command(options, input: json.encode(given))
+  expect ran.exit_code == 0 and ran.stderr == ""
+  ran.stdout
+}
+
+fn printed_plan(workers: Int, given: Input) -> PrintedPlan {
+  json.decode_strict<PrintedPlan>(printed("-w {workers} --json", given))
+}
+
+fn expected_shard(number: Int, names: [Name], given: Input) -> PrintedShard {
+  PrintedShard {
+    shard: number,
+    predicted_ms: model_shard_ms(given, names),
+    fixtures: model_fixtures(given, names),
+    tests: names.map(name => PrintedTest {
+      name,
+      predicted_ms: model_test_ms(given, name),
+      is_new: given.tests.any(test => test.name == name and test.timings_ms.is_empty()),
+    }),
+  }
+}
+
+fn expected_text(whole: PrintedPlan) -> Text {
+  width = whole.predicted_ms.with_commas().size
+  var out = ""
+  for shard in whole.shards {
+    count = shard.tests.size.with_noun("test", "tests")
+    out.add("Shard {shard.shard}: {shard.predicted_ms.with_commas()} ms, {count}\n")
+    for each in shard.fixtures {
+      out.add("  fixture   {each.setup_ms.with_commas().pad_start(width)} ms  {each.name}\n")
+    }
+
+    for test in shard.tests {
+      kind = if test.is_new { "new test" } else { "test    " }
+      out.add("  {kind}  {test.predicted_ms.with_commas().pad_start(width)} ms  {test.name}\n")
+    }
+
+    out.add("\n")
+  }
+
+  workers = whole.shards.size.with_noun("worker", "workers")
+  out
+    + "Predicted build time: {whole.predicted_ms.with_commas()} ms on {workers}.\nAnother worker {expected_advice(whole)}.\n"
+}
+
+fn expected_advice(whole: PrintedPlan) -> Text {
+  more = whole.shards.size + 1
+  saved_ms = whole.another_worker.saves_ms
+  if whole.another_worker.helps {
+    promised = (whole.predicted_ms - saved_ms).with_commas()
+    return "would help: {more} would take {promised} ms, which saves {saved_ms.with_commas()} ms"
+  }
+
+  blamed =
+    whole.another_worker.bottleneck else return "wouldn't help: no faster plan was found for {more}"
+  kind = if blamed.size == 1 { "the test" } else { "the chain that starts with" }
+  "wouldn't help: {kind} \"{blamed[0]}\" takes that long on a shard of its own"
+}
+
+// Each worker asks for its own shard, and has the suite in an order of its own.
+fn expect_outputs_agree(given: Input, workers: Int) {
+  lists = List.filled_by(workers, at => {
+    output = printed("-w {workers} --shard {at + 1}", shuffled(given, u64(at)))
+    output.lines().map(line => Name(line))
+  })
+
+  expect lists.flat_map(list => list).sorted() == given.tests.map(test => test.name).sorted()
+  for chain in given.chains {
+    expect lists.any(list => list.filter(name => chain.has(name)) == chain)
+  }
+
+  whole = printed_plan(workers, given)
+  expect whole.shards == List.filled_by(workers, at => expected_shard(at + 1, lists[at], given))
+  expect whole.shards.map(shard => -shard.predicted_ms).is_sorted()
+  expect whole.predicted_ms == whole.shards[0].predicted_ms
+  expect printed("-w {workers}", given) == expected_text(whole)
+
+  saved_ms = max(whole.predicted_ms - printed_plan(workers + 1, given).predicted_ms, 0)
+  expect whole.another_worker.saves_ms == saved_ms and whole.another_worker.helps == (saved_ms > 0)
+}
+
+test "the workers' lists have each test once, keep the chains and agree with the JSON and the text" (
+  sample: SampleInput,
+  workers: HandCount,
+) with scenarios {
+  set_time_limit(120s)
+  with_tool(() => expect_outputs_agree(sample.input(), workers))
+}
+
+test "the outputs agree on suites that are too large to plan exactly" with scenarios {
+  set_time_limit(120s)
+  (seed, workers) = each((1, 2), (2, 3), (3, 7))
+  with_tool(() => expect_outputs_agree(seeded(u64(seed), 20), workers))
 }
 
 fn expect_refusal(suite_json: Str, message: Str) {

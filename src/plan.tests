@@ -1,6 +1,8 @@
 import ./chains
 import ./samples { HandCount }
-import ./suites { SampleInput, model_fixtures, model_shard_ms, model_test_ms, shuffled }
+import ./suites {
+  SampleInput, model_fixtures, model_groups, model_shard_ms, model_test_ms, shuffled,
+}
 
 fn Shard.names(self) -> List<Name> { @tests.map(test => test.name) }
 
@@ -108,4 +110,31 @@ test "overlapping chains get a plan, unless they contradict each other" {
   } else {
     expect plan_for(given, 2) fails chains.Problem.circle(_)
   }
+}
+
+test "a shard runs its tests by name, with chained ones as a block at the first of their names" (
+  sample: SampleInput,
+  workers: HandCount,
+) {
+  given = sample.input()
+  groups = model_groups(given)
+  for shard in plan_for(given, workers).shards {
+    block_names =
+      shard.names().map(name => (groups.first_where(group => group.has(name)) else never)[0])
+    expect block_names.is_sorted()
+  }
+}
+
+test "a chain of one test or of none, or a fixture that's listed again, changes no shard" (
+  sample: SampleInput,
+  workers: HandCount,
+) {
+  given = sample.input()
+  var padded = copy given
+  padded.chains.push([])
+  for edit test in padded.tests { test.fixtures = test.fixtures + test.fixtures }
+  for test in given.tests { padded.chains.push([test.name]) }
+
+  expect plan_for(padded, workers).shards.map(shard => (shard.names(), shard.predicted_ms))
+    == plan_for(given, workers).shards.map(shard => (shard.names(), shard.predicted_ms))
 }

@@ -16,7 +16,7 @@ pub data SampleInput {
 
 pub fn SampleInput.input(self) -> Input {
   tests = @tests.first_items(20)
-  var names = List.filled_by(tests.size, at => Name("test {at}"))
+  var names = List.filled_by(tests.size, at => awkward_name(at))
   var rng = random.new(@order)
   rng.shuffle(edit names)
 
@@ -31,6 +31,45 @@ pub fn SampleInput.input(self) -> Input {
       Set.of(chain.first_items(4)).keys().sorted().filter_map(at => names.get(at))
     }),
   }
+}
+
+// Some of these would be spoiled by trimming, quoting or splitting at spaces.
+fn awkward_name(number: Int) -> Name {
+  match number % 4 {
+    0 => "test {number}"
+    1 => " {number}  ms "
+    2 => "\"é\\n{number}"
+    else => "--{number}"
+  }
+}
+
+// A suite with exactly `group_count` tests or chains. Drawn lists are seldom this long.
+pub fn seeded(seed: u64, group_count: Size) -> Input {
+  var rng = random.new(seed)
+  longest_ms = 10.pow(1 + rng.below(4))
+  fixtures = List.filled_by(rng.below(6), at => Fixture {
+    name: "fixture {at}",
+    setup_ms: rng.below(longest_ms),
+  })
+
+  var given = Input { fixtures, tests: [] }
+  for _ in 0..group_count {
+    var chain = List<Name>()
+    for _ in 0..max(rng.below(6) - 2, 1) {
+      name = awkward_name(given.tests.size)
+      chain.push(name)
+      given.tests.push(input.Test {
+        name,
+        timings_ms: List.filled_by(rng.below(4), _ => input.Milliseconds(rng.below(longest_ms))),
+        fixtures: fixtures.filter(_ => rng.below(3) == 0).map(fixture => fixture.name),
+      })
+    }
+
+    rng.shuffle(edit chain)
+    if chain.size > 1 { given.chains.push(chain) }
+  }
+
+  given
 }
 
 pub fn shuffled(take given: Input, seed: u64) -> Input {
