@@ -1,7 +1,8 @@
 import ./chains
 import ./samples { HandCount }
 import ./suites {
-  SampleInput, model_fixtures, model_groups, model_shard_ms, model_test_ms, shuffled,
+  SampleInput, can_finish_within, model_fixtures, model_groups, model_shard_ms, model_test_ms,
+  seeded, shuffled,
 }
 
 fn Shard.names(self) -> List<Name> { @tests.map(test => test.name) }
@@ -137,4 +138,27 @@ test "a chain of one test or of none, or a fixture that's listed again, changes 
 
   expect plan_for(padded, workers).shards.map(shard => (shard.names(), shard.predicted_ms))
     == plan_for(given, workers).shards.map(shard => (shard.names(), shard.predicted_ms))
+}
+
+fn expect_fastest(given: Input, workers: Size) {
+  plan_ms = plan_for(given, workers).predicted_ms
+  expect can_finish_within(plan_ms, given, workers)
+  expect not can_finish_within(plan_ms - 1, given, workers)
+}
+
+// The 14 is README.md's promise, so it isn't taken from the code.
+type UpTo14 = Size where 1 <= it <= 14
+
+test "no plan is faster, up to 14 tests or chains" (seed: u64, groups: UpTo14, workers: UpTo14) {
+  set_time_limit(120s)
+  expect_fastest(seeded(seed, groups), workers)
+}
+
+// The search for larger suites finds the fastest plan of most that are this small, but not of
+// these.
+test "no plan is faster with exactly 14" {
+  set_time_limit(120s)
+  for (seed, workers) in [(16, 3), (20, 3), (29, 2), (32, 2), (46, 4), (51, 6), (73, 4), (84, 4)] {
+    expect_fastest(seeded(u64(seed), 14), workers)
+  }
 }

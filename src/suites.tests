@@ -124,3 +124,33 @@ pub fn model_groups(given: Input) -> List<List<Name>> {
 
   groups.sorted()
 }
+
+data Share { ms: Int, fixtures: List<Fixture> }
+
+fn Share.total_ms(self) -> Int { @ms + @fixtures.sum(fixture => fixture.setup_ms) }
+
+// True if any way to share the suite among the workers takes at most `limit_ms`.
+pub fn can_finish_within(limit_ms: Int, given: Input, workers: Size) -> Bool {
+  groups = model_groups(given).map(names => Share {
+    ms: names.sum(name => model_test_ms(given, name)),
+    fixtures: model_fixtures(given, names),
+  })
+
+  limit_ms >= 0 and can_add(groups.sorted_by(group => -group.total_ms()), [], workers, limit_ms)
+}
+
+// Tries the first group with each busy worker and with one idle one, and then does the rest.
+fn can_add(groups: [Share], busy: [Share], workers: Size, limit_ms: Int) -> Bool {
+  group = groups.first() else return true
+  for at in 0..min(busy.size + 1, workers) {
+    var shares = copy busy
+    shares.grow_to(at + 1, Share { ms: 0, fixtures: [] })
+    shares[at].ms += group.ms
+    for fixture in group.fixtures { shares[at].fixtures.push_unique(fixture) }
+    if shares[at].total_ms() <= limit_ms and can_add(groups[1..], shares, workers, limit_ms) {
+      return true
+    }
+  }
+
+  false
+}

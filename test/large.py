@@ -1,5 +1,6 @@
 #!/usr/bin/env python3
 """Plans large and oddly shaped suites with the built program, and checks each plan against its input."""
+import bisect
 import json
 import math
 import os
@@ -8,6 +9,7 @@ import statistics
 import subprocess
 import time
 
+EVEN_MS = 600_000
 rng = random.Random(1)
 
 
@@ -31,12 +33,62 @@ def make_suite(test_count, fixture_count, fixtures_per_test):
     }
 
 
+def make_even_suite(workers, tests_per_worker, fixtures_per_worker, workers_per_fixture):
+    """Cuts up a plan whose shards all take EVEN_MS. No plan beats it, so long as either no fixture is
+    shared between its shards, or each shard has just one fixture, which all its tests need."""
+    assert workers_per_fixture == 1 or fixtures_per_worker == 1
+    setup_ms = 20_000
+    work_ms = EVEN_MS - setup_ms * fixtures_per_worker
+    tests, chains = [], []
+    for worker in range(workers):
+        fixtures = [f"fixture {worker // workers_per_fixture}.{n}" for n in range(fixtures_per_worker)]
+        cuts = [0, *sorted(rng.sample(range(1, work_ms), tests_per_worker - 1)), work_ms]
+        names = [f"test {rng.getrandbits(64)}" for _ in range(tests_per_worker)]
+        chains.append(names[:2])
+        for n, name in enumerate(names):
+            needs = rng.sample(fixtures, rng.randint(1, len(fixtures))) if n and fixtures else fixtures
+            tests.append({"name": name, "timings_ms": [cuts[n + 1] - cuts[n]], "fixtures": needs})
+    needed = sorted({name for test in tests for name in test["fixtures"]})
+    return {"fixtures": [{"name": name, "setup_ms": setup_ms} for name in needed],
+            "tests": tests, "chains": chains}
+
+
 def predict(suite):
     """Each test's time, worked out from the timings in the suite."""
     known = {test["name"]: math.ceil(statistics.median(test["timings_ms"]))
              for test in suite["tests"] if test["timings_ms"]}
     new_ms = max(math.ceil(statistics.median(known.values())), 1) if known else 1000
     return {test["name"]: known.get(test["name"], new_ms) for test in suite["tests"]}
+
+
+def bundles_of(suite):
+    """The time and the fixtures of each test or chain. These suites' chains don't overlap."""
+    test_ms = predict(suite)
+    needs = {test["name"]: test["fixtures"] for test in suite["tests"]}
+    chained = {name for chain in suite["chains"] for name in chain}
+    groups = suite["chains"] + [[name] for name in needs if name not in chained]
+    return [(sum(test_ms[name] for name in group), {each for name in group for each in needs[name]})
+            for group in groups]
+
+
+def plain_plan_ms(suite, workers):
+    """The time of a plain plan, which sorts the tests by their fixtures and fills one shard after
+    another. It's the fastest there is if each test or chain can have a worker to itself."""
+    setup_ms = {fixture["name"]: fixture["setup_ms"] for fixture in suite["fixtures"]}
+    bundles = sorted(bundles_of(suite), key=lambda bundle: sorted(bundle[1]))
+    alone_ms = [ms + sum(setup_ms[name] for name in fixtures) for ms, fixtures in bundles]
+
+    def fits(limit_ms):
+        shards, shard_ms, paid = 1, 0, set()
+        for (ms, fixtures), fresh_ms in zip(bundles, alone_ms):
+            shard_ms += ms + sum(setup_ms[name] for name in fixtures - paid)
+            if shard_ms > limit_ms:
+                shards, shard_ms, paid = shards + 1, fresh_ms, set()
+            paid |= fixtures
+        return shards <= workers
+
+    limits = range(max(alone_ms), sum(alone_ms) + 1)
+    return limits[bisect.bisect_left(limits, True, key=fits)]
 
 
 def check(title, suite, workers):
@@ -67,6 +119,10 @@ def check(title, suite, workers):
     for chain in suite["chains"]:
         for first, second in zip(chain, chain[1:]):
             assert places[second] == (places[first][0], places[first][1] + 1)
+
+    plain_ms = plain_plan_ms(suite, workers)
+    print(f"  {plan['predicted_ms']:,} ms, where a plain plan takes {plain_ms:,} ms")
+    assert plan["predicted_ms"] <= plain_ms
     return output
 
 
@@ -83,3 +139,13 @@ usual["chains"] = [[test["name"] for test in usual["tests"]]]
 check("one chain of 100,000 tests", usual, 4)
 check("tests that need hundreds of fixtures", make_suite(100, 2000, 1000), 8)
 check("the most workers, and 50,000 fixtures", make_suite(1000, 50_000, 2), 1_000_000)
+
+for title, shape in [
+    ("no fixtures", (20, 50, 0, 1)),
+    ("each fixture is needed on four shards", (200, 100, 1, 4)),
+    ("each shard has three fixtures of its own", (50, 100, 3, 1)),
+    ("few tests to a shard", (100, 10, 1, 4)),
+    ("just too many tests to plan exactly", (4, 5, 1, 2)),
+]:
+    plan_ms = json.loads(check(title, make_even_suite(*shape), workers=shape[0]))["predicted_ms"]
+    assert EVEN_MS <= plan_ms <= EVEN_MS * 1.01, f"the best plan takes {EVEN_MS:,} ms"
