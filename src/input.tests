@@ -7,6 +7,10 @@ test "a misspelled field is refused" {
   expect parse(`{"tests": [], "chain": []}`) fails json.Error { path: "chain", .. }
 }
 
+test "a field that's given twice is refused, so that neither list is lost" {
+  expect parse(`{"tests": [{"name": "a"}], "tests": []}`) fails json.Error { path: "tests", .. }
+}
+
 test "a timing is a whole number of milliseconds, and isn't negative" {
   timing = each("-1", "1.5", `"1"`, "null", "9007199254740992")
   expect parse(`{"tests": [{"name": "a", "timings_ms": [` + timing + "]}]}") fails json.Error {
@@ -16,7 +20,7 @@ test "a timing is a whole number of milliseconds, and isn't negative" {
 }
 
 test "a name fits on one line" {
-  name = each(`""`, `"a\nb"`, `"\u001b[2J"`)
+  name = each(`""`, `"a\nb"`, `"a\r"`, `"\u001b[2J"`, `"\u001f"`, `"\u007f"`)
   expect parse(`{"tests": [{"name": ` + name + "}]}") fails json.Error { path: "tests[0].name", .. }
 }
 

@@ -162,3 +162,33 @@ test "no plan is faster with exactly 14" {
     expect_fastest(seeded(u64(seed), 14), workers)
   }
 }
+
+fn rescaled(given: Input, scale: fn(Int) -> Int) -> Input {
+  Input {
+    fixtures: given.fixtures.map(fixture => Fixture {
+      ..fixture,
+      setup_ms: scale(fixture.setup_ms),
+    }),
+    tests: given.tests.map(test => input.Test {
+      ..test,
+      timings_ms: [scale(model_test_ms(given, test.name))],
+    }),
+    chains: given.chains,
+  }
+}
+
+// The claims say nothing of a panic, and the search does arithmetic of its own.
+test "uneven times can be planned if they're tiny, or add up to nearly the limit" {
+  set_time_limit(120s)
+  usual = seeded(u64(each(0..3)), each(7, 16))
+  serial_ms = usual.tests.sum(test => model_test_ms(usual, test.name))
+    + usual.fixtures.sum(fixture => fixture.setup_ms)
+  for given in [
+    rescaled(usual, _ => 0),
+    rescaled(usual, ms => ms % 2),
+    rescaled(usual, ms => ms * (input.max_ms / serial_ms)),
+  ] {
+    slowest = plan_for(given, 5).shards[0]
+    expect slowest.predicted_ms == model_shard_ms(given, slowest.names())
+  }
+}
