@@ -55,8 +55,6 @@ pub fn place_tests(names: [Name], chains: [Chain]) -> List<Place> {
     if splits_no_chain(side, chains) {
       splits_no_bundle(names.map(name => side.has(name)), bundle_of)
     }
-  } by {
-    prove splits_no_wait(names.map(name => side.has(name)), waits_for)
   }
 
   List.filled_by(names.size, test => Place { bundle: bundle_of[test], turn: turn_of[test] })
@@ -125,11 +123,6 @@ fn number_bundles(waits_for: [List<Size>]) -> List<Size> {
 
   var joined = graph.UnionFind.new()
   for test, earlier_tests in waits_for {
-    invariant joins_only_waits(joined, waits_for)
-    invariant every done in 0..test {
-      every each in waits_for[done] { joined.smallest_in_set(each) == joined.smallest_in_set(done) }
-    }
-
     for at, earlier in earlier_tests {
       invariant joins_only_waits(joined, waits_for)
       invariant every done in 0..test {

@@ -10,9 +10,7 @@ const fallback_ms = 1000
 pub fn guess_ms(tests: [Test]) -> Milliseconds {
   claim result >= 1, result == expected_new_ms(tests)
 
-  known_ms = tests.filter_map(test => median(test.timings_ms))
-  prove known_ms == medians(tests)
-  max(median(known_ms) else fallback_ms, 1)
+  max(median(tests.filter_map(test => median(test.timings_ms))) else fallback_ms, 1)
 }
 
 // Of an even count, this is halfway between the middle two, rounded up.

@@ -96,11 +96,6 @@ pub fn plan_for(given: Input, workers: Workers) -> Plan {
     time_is_as_given(shard.tests, given)
   }
 
-  prove every side: List<Name> {
-    if splits_no_chain(side, given.chains) { splits_no_chain(side, normalized.chains) }
-  }
-
-  prove suite.tests.all_distinct(test => test.name)
   prove every number: Size {
     if planned.bottleneck is some(names) and is_bundle(names, number, planned.predicted_ms, suite) {
       is_bottleneck(names, planned.predicted_ms, given)

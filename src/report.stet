@@ -61,10 +61,7 @@ pub fn test_names(shard: Shard) -> Text {
   claim lists_tests(result, shard)
 
   var out = ""
-  for at, test in shard.tests {
-    invariant out.parts('\n') == shard.tests[..at].map(each => each.name.bytes) + [[]]
-    invariant out.size == 0 or out[out.size - 1] == '\n'
-
+  for test in shard.tests {
     proof adding_a_line(out, test.name)
     out.add("{test.name}\n")
   }
@@ -82,11 +79,7 @@ proof fn adding_a_line(lines: [u8], line: [u8]) {
   claim (lines + line + ['\n']).parts('\n')
     == lines.parts('\n')[..lines.parts('\n').size - 1] + [line, []]
 
-  parts_join(line, '\n', [])
-  if lines.size > 0 {
-    parts_join(lines[..lines.size - 1], '\n', [])
-    parts_join(lines[..lines.size - 1], '\n', line + ['\n'])
-  }
+  if lines.size > 0 { parts_join(lines[..lines.size - 1], '\n', []) }
 }
 
 // These are apart from the plan's own types, so that a change to those can't change the output.
@@ -105,11 +98,7 @@ pub fn json_text(plan: Plan, advice: Advice) -> Text {
   }
 
   shards = List.filled_by(plan.shards.size, at => shard_json(plan.shards[at], number: at + 1))
-  written = PlanJson { predicted_ms: plan.predicted_ms, another_worker, shards }
-  prove tells_plan(written, plan) and tells_advice(written.another_worker, plan, advice)
-  output = json.encode(written) + "\n"
-  prove json.means(output, written)
-  output
+  json.encode(PlanJson { predicted_ms: plan.predicted_ms, another_worker, shards }) + "\n"
 }
 
 fn shard_json(shard: Shard, number: Int) -> ShardJson {

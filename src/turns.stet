@@ -28,7 +28,6 @@ pub fn assign(waits_for: [List<Size>]) -> List<Size> {
   for start in 0..waits_for.size {
     invariant is_sound(progress, met, next_turn, waits_for)
     invariant next_turn == progress.count(each => each is :done(_))
-    invariant every each in progress { each is not :on_path(_) }
     invariant every each in 0..met.size { met[each] <= waits_for[each].size }
     invariant every test in 0..start { progress[test] is :done(_) }
 
@@ -36,14 +35,13 @@ pub fn assign(waits_for: [List<Size>]) -> List<Size> {
     var path: List<Size> = [start]
     progress[start] = :on_path(0)
     while path.last() is some(test) {
-      invariant is_sound(progress, met, next_turn, waits_for)
+      // Each round enters a test, meets one of its waits or finishes it.
       decreases (
         progress.count(each => each is :unseen),
         waits_for.sum(each => each.size) - met.sum(),
         path.size,
       )
       invariant next_turn == progress.count(each => each is :done(_))
-      invariant every each in 0..met.size { met[each] <= waits_for[each].size }
       invariant is_path(path, waits_for)
       invariant every depth, each in path { progress[each] == :on_path(depth) }
       invariant every each, state in progress {
@@ -85,6 +83,7 @@ pub spec fn is_path(tests: [Size], waits_for: [List<Size>]) -> Bool {
     and every at in 1..tests.size { waits_for[tests[at - 1]].has(tests[at]) }
 }
 
+// The waits that are counted as met are over, and a test that has its turn comes after all of its.
 spec fn is_sound(
   progress: [Progress],
   met: [Size],

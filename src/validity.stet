@@ -45,14 +45,10 @@ pub proof fn normalizing_keeps_validity(given: Input, normalized: Input) {
   estimate.normalizing_keeps_estimates(given.tests, tidied, normalized.tests)
   prove tidied.map(test => estimate.expected_ms(test, normalized.tests))
     == given.tests.map(test => estimate.expected_ms(test, given.tests))
-  prove serial_ms(normalized) == serial_ms(given)
   prove normalized.tests.all_distinct(test => test.name)
     == given.tests.all_distinct(test => test.name)
   prove are_fixtures_listed(normalized) == are_fixtures_listed(given)
   prove is_permutation(normalized.tests.map(test => test.name), given.tests.map(test => test.name))
   prove chains.are_listed(normalized.chains, normalized.tests.map(test => test.name))
     == chains.are_listed(given.chains, given.tests.map(test => test.name))
-  prove every tests: List<Name> {
-    chains.is_circle(tests, normalized.chains) == chains.is_circle(tests, given.chains)
-  }
 }

@@ -22,7 +22,6 @@ pub fn Workload.new(suite: Suite) -> Workload {
 
   slow_fixtures = suite.fixtures.filter(each => each.setup_ms > 0).sorted_by(each => -each.setup_ms)
   var numbers = Map<Name, Size>()
-  prove slow_fixtures.all_distinct(fixture => fixture.name)
   for number, fixture in slow_fixtures {
     invariant every name, at in numbers { at < number and slow_fixtures[at].name == name }
     invariant every at in 0..number { numbers.get(slow_fixtures[at].name) == at }
@@ -82,7 +81,6 @@ pub fn Workload.new(suite: Suite) -> Workload {
       == true_ms(tests_of(number, suite.tests), suite.fixtures)
   } by {
     setup_adds_up(bundle.fixtures, slow_fixtures, tests_of(number, suite.tests))
-    free_fixtures_add_nothing(suite.fixtures, slow_fixtures, tests_of(number, suite.tests))
   }
 
   Workload { setup_ms: slow_fixtures.map(fixture => Int(fixture.setup_ms)), bundles }

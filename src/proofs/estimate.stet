@@ -11,30 +11,13 @@ proof fn sorting_ranks(times: [Int], sorted: [Int], rank: Int) {
 
   spec ms = sorted[rank]
   prove sorted == sorted[..rank] + sorted[rank..]
-  prove sorted[rank..].count(each => each < ms) == 0
-  prove sorted.count(each => each < ms) <= rank
   prove sorted[..rank + 1].count(each => each <= ms) == rank + 1
-  prove sorted.count(each => each <= ms) > rank
-  prove has_rank(ms, rank, times)
-  prove times.has(ms)
   rank_is_unique(times, rank, ms)
 }
 
 proof fn rank_is_unique(times: [Int], rank: Int, ms: Int) {
   require times.has(ms), has_rank(ms, rank, times)
   claim ranked(times, rank) == ms
-
-  prove every other in times {
-    if has_rank(other, rank, times) { other == ms }
-  } by {
-    counts_rise(times, min(ms, other), max(ms, other))
-  }
-}
-
-proof fn counts_rise(times: [Int], low: Int, high: Int) {
-  claim if low < high {
-    times.count(each => each <= low) <= times.count(each => each < high)
-  }
 }
 
 proof fn middle_splits_evenly(times: [Int]) {
@@ -45,18 +28,12 @@ proof fn middle_splits_evenly(times: [Int]) {
   claim times.count(each => each > middle(times)) * 2 <= times.size
 
   spec low = ranked(times, (times.size - 1) / 2)
-  spec high = ranked(times, times.size / 2)
-  prove low <= middle(times) <= high
-  prove times.count(each => each < middle(times)) <= times.count(each => each < high)
   prove times.count(each => each > middle(times)) + times.count(each => each <= low) <= times.size
 }
 
 proof fn order_keeps_rank(a: [Int], b: [Int], rank: Int) {
   require is_permutation(a, b)
   claim ranked(a, rank) == ranked(b, rank)
-
-  prove every ms in a { b.has(ms) and has_rank(ms, rank, a) == has_rank(ms, rank, b) }
-  prove every ms in b { a.has(ms) and has_rank(ms, rank, a) == has_rank(ms, rank, b) }
 
   if a.find_where(ms => has_rank(ms, rank, a)) is some(at) { rank_is_unique(b, rank, a[at]) }
 }
@@ -66,7 +43,6 @@ proof fn order_keeps_middle(a: [Int], b: [Int]) {
   claim middle(a) == middle(b)
 
   order_keeps_rank(a, b, a.size / 2)
-  order_keeps_rank(a, b, a.size / 2 - 1)
 }
 
 proof fn same_medians(a: [Test], b: [Test]) {
@@ -90,11 +66,5 @@ pub proof fn normalizing_keeps_estimates(given: [Test], tidied: [Test], normaliz
   }
 
   same_medians(given, tidied)
-  permutation_filter(normalized, tidied, test => test.timings_ms.size > 0)
-  permutation_map(
-    normalized.filter(test => test.timings_ms.size > 0),
-    tidied.filter(test => test.timings_ms.size > 0),
-    test => middle(test.timings_ms),
-  )
   order_keeps_middle(medians(normalized), medians(given))
 }

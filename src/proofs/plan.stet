@@ -4,19 +4,6 @@ part of plan
 proof fn shard_has_no_repeats(shards: [Shard], number: Int) {
   require 0 <= number < shards.size, every name: Name { times_run(shards, name) <= 1 }
   claim shards[number].tests.all_distinct(test => test.name)
-
-  spec tests = shards[number].tests
-  prove every name: Name {
-    tests.count(test => test.name == name) <= times_run(shards, name)
-  }
-
-  prove every later in 0..tests.size {
-    every at in 0..later { tests[at].name != tests[later].name }
-  } by {
-    prove tests == tests[..later] + tests[later..]
-    prove tests[later..].count(test => test.name == tests[later].name) >= 1
-    prove tests[..later].count(test => test.name == tests[later].name) == 0
-  }
 }
 
 proof fn time_is_as_given(tests: [Test], given: Input) {
@@ -40,7 +27,6 @@ proof fn tests_time_is_as_given(tests: [Test], given: Input) {
     spec names = tests.map(test => test.name)
     spec rest_names = rest.map(test => test.name)
     tests_time_is_as_given(rest, given)
-    prove names == rest_names + [last.name]
     if given.tests.find_where(test => test.name == last.name) is some(at) {
       sum_differs_at(
         given.tests,
@@ -70,11 +56,7 @@ proof fn more_tests_take_longer(few: [Name], more: [Name], given: Input) {
   require every name in few { more.has(name) }
   claim alone_ms(few, given) <= alone_ms(more, given)
 
-  prove every test in given.tests { estimate.expected_ms(test, given.tests) >= 0 }
   prove named_tests_ms(few, given) <= named_tests_ms(more, given)
-  prove every fixture in given.fixtures {
-    if is_needed_by(few, fixture, given) { is_needed_by(more, fixture, given) }
-  }
 }
 
 proof fn some_shard_has_the_bottleneck(names: [Name], ms: Int, shards: [Shard], given: Input) {
@@ -90,8 +72,6 @@ proof fn some_shard_has_the_bottleneck(names: [Name], ms: Int, shards: [Shard], 
     any shard in shards {
       any test in shard.tests { test.name == listed.name }
     }
-  } by {
-    prove times_run(shards, listed.name) == 1
   }
 
   spec home = shards.find_where(shard => shard.tests.any(test => names.has(test.name))) else 0

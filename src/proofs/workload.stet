@@ -37,8 +37,3 @@ proof fn picking_adds_up(numbers: [Size], fixtures: [Fixture]) {
     )
   }
 }
-
-proof fn free_fixtures_add_nothing(all: [Fixture], slow: [Fixture], tests: [Test]) {
-  require is_permutation(slow, all.filter(each => each.setup_ms > 0))
-  claim needed_ms(slow, tests) == needed_ms(all, tests)
-}
