@@ -83,7 +83,7 @@ pub spec fn is_path(tests: [Size], waits_for: [List<Size>]) -> Bool {
     and every at in 1..tests.size { waits_for[tests[at - 1]].has(tests[at]) }
 }
 
-// The waits that are counted as met are over, and a test that has its turn comes after all of its.
+// The waits that are counted as met are over, and a test's turn is after those that it waits for.
 spec fn is_sound(
   progress: [Progress],
   met: [Size],

@@ -21,50 +21,7 @@ pub fn Workload.new(suite: Suite) -> Workload {
   claim result.is_timed_as(suite)
 
   slow_fixtures = suite.fixtures.filter(each => each.setup_ms > 0).sorted_by(each => -each.setup_ms)
-  var numbers = Map<Name, Size>()
-  for number, fixture in slow_fixtures {
-    invariant every name, at in numbers { at < number and slow_fixtures[at].name == name }
-    invariant every at in 0..number { numbers.get(slow_fixtures[at].name) == at }
-
-    numbers[fixture.name] = number
-  }
-
-  var bundles = List<Bundle>()
-  for done, test in suite.tests {
-    invariant every each in suite.tests[..done] { each.place.bundle < bundles.size }
-    invariant every number, each in bundles {
-      describes(each, tests_of(number, suite.tests[..done]), slow_fixtures)
-    }
-
-    prove every number in bundles.size..=test.place.bundle {
-      tests_of(number, suite.tests[..done]).size == 0
-    }
-
-    bundles.grow_to(test.place.bundle + 1, Bundle { ms: 0, fixtures: [] })
-    prove every number, each in bundles {
-      describes(each, tests_of(number, suite.tests[..done]), slow_fixtures)
-    }
-
-    needed = test.fixtures.filter_map(name => numbers.get(name))
-    prove every at in needed { at < slow_fixtures.size }
-    prove every at, fixture in slow_fixtures { needed.has(at) == test.fixtures.has(fixture.name) }
-    edit bundle = bundles[test.place.bundle]
-    bundle.ms += test.ms
-    bundle.fixtures.append(needed)
-    prove describes(
-      bundle,
-      tests_of(test.place.bundle, suite.tests[..done]) + [test],
-      slow_fixtures,
-    )
-    prove every number in 0..bundles.size {
-      identical(
-        tests_of(number, suite.tests[..done + 1]),
-        tests_of(number, suite.tests[..done])
-          + if number == test.place.bundle { [test] } else { [] },
-      )
-    }
-  }
-
+  var bundles = gather(suite.tests, slow_fixtures)
   for done, edit bundle in bundles {
     invariant every number, each in bundles {
       describes(each, tests_of(number, suite.tests), slow_fixtures)
@@ -84,6 +41,35 @@ pub fn Workload.new(suite: Suite) -> Workload {
   }
 
   Workload { setup_ms: slow_fixtures.map(fixture => Int(fixture.setup_ms)), bundles }
+}
+
+// Adds up each bundle's tests. Its fixtures are numbered as in `fixtures`, and may repeat.
+fn gather(tests: [Test], fixtures: [Fixture]) -> List<Bundle> {
+  proved require fixtures.all_distinct(fixture => fixture.name)
+  claim describes_all(result, tests, fixtures)
+
+  var numbers = Map<Name, Size>()
+  for number, fixture in fixtures {
+    invariant every name, at in numbers { at < number and fixtures[at].name == name }
+    invariant every at in 0..number { numbers.get(fixtures[at].name) == at }
+
+    numbers[fixture.name] = number
+  }
+
+  var bundles = List<Bundle>()
+  for done, test in tests {
+    invariant describes_all(bundles, tests[..done], fixtures)
+
+    bundles.grow_to(test.place.bundle + 1, Bundle { ms: 0, fixtures: [] })
+    spec before = bundles
+    needed = test.fixtures.filter_map(name => numbers.get(name))
+    edit bundle = bundles[test.place.bundle]
+    bundle.ms += test.ms
+    bundle.fixtures.extend(needed)
+    proof adding_a_test(before, bundles, tests[..done], test, needed, fixtures)
+  }
+
+  bundles
 }
 
 // Each bundle takes as long by itself as its tests do with the fixtures that they need.

@@ -8,6 +8,43 @@ spec fn describes(bundle: Bundle, tests: [Test], fixtures: [Fixture]) -> Bool {
     and every at, fixture in fixtures { bundle.fixtures.has(at) == is_needed(fixture, tests) }
 }
 
+spec fn describes_all(bundles: [Bundle], tests: [Test], fixtures: [Fixture]) -> Bool {
+  (every test in tests { test.place.bundle < bundles.size })
+    and every number, bundle in bundles { describes(bundle, tests_of(number, tests), fixtures) }
+}
+
+proof fn adding_a_test(
+  before: [Bundle],
+  after: [Bundle],
+  done: [Test],
+  test: Test,
+  needed: [Size],
+  fixtures: [Fixture],
+) {
+  require describes_all(before, done, fixtures),
+    test.place.bundle < before.size,
+    after.size == before.size
+  require every at in needed { at < fixtures.size }
+  require every at, fixture in fixtures { needed.has(at) == test.fixtures.has(fixture.name) }
+  require every number, was in before {
+    if number == test.place.bundle {
+      after[number].ms == was.ms + test.ms and after[number].fixtures == was.fixtures + needed
+    } else {
+      after[number] == was
+    }
+  }
+
+  claim describes_all(after, done + [test], fixtures)
+
+  prove describes(after[test.place.bundle], tests_of(test.place.bundle, done) + [test], fixtures)
+  prove every number in 0..after.size {
+    identical(
+      tests_of(number, done + [test]),
+      tests_of(number, done) + if number == test.place.bundle { [test] } else { [] },
+    )
+  }
+}
+
 spec fn needed_ms(fixtures: [Fixture], tests: [Test]) -> Int {
   fixtures.sum(fixture => if is_needed(fixture, tests) { fixture.setup_ms } else { 0 })
 }
