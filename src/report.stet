@@ -78,8 +78,6 @@ proof fn adding_a_line(lines: [u8], line: [u8]) {
   require lines.size == 0 or lines[lines.size - 1] == '\n', not line.has('\n')
   claim (lines + line + ['\n']).parts('\n')
     == lines.parts('\n')[..lines.parts('\n').size - 1] + [line, []]
-
-  if lines.size > 0 { parts_join(lines[..lines.size - 1], '\n', []) }
 }
 
 // These are apart from the plan's own types, so that a change to those can't change the output.

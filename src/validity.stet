@@ -48,7 +48,6 @@ pub proof fn normalizing_keeps_validity(given: Input, normalized: Input) {
   prove normalized.tests.all_distinct(test => test.name)
     == given.tests.all_distinct(test => test.name)
   prove are_fixtures_listed(normalized) == are_fixtures_listed(given)
-  prove is_permutation(normalized.tests.map(test => test.name), given.tests.map(test => test.name))
   prove chains.are_listed(normalized.chains, normalized.tests.map(test => test.name))
     == chains.are_listed(given.chains, given.tests.map(test => test.name))
 }

@@ -55,8 +55,6 @@ proof fn bundle_is_bottleneck(names: [Name], number: Int, ms: Int, suite: Suite,
 proof fn more_tests_take_longer(few: [Name], more: [Name], given: Input) {
   require every name in few { more.has(name) }
   claim alone_ms(few, given) <= alone_ms(more, given)
-
-  prove named_tests_ms(few, given) <= named_tests_ms(more, given)
 }
 
 proof fn some_shard_has_the_bottleneck(names: [Name], ms: Int, shards: [Shard], given: Input) {

@@ -35,14 +35,6 @@ proof fn adding_a_test(
   }
 
   claim describes_all(after, done + [test], fixtures)
-
-  prove describes(after[test.place.bundle], tests_of(test.place.bundle, done) + [test], fixtures)
-  prove every number in 0..after.size {
-    identical(
-      tests_of(number, done + [test]),
-      tests_of(number, done) + if number == test.place.bundle { [test] } else { [] },
-    )
-  }
 }
 
 spec fn needed_ms(fixtures: [Fixture], tests: [Test]) -> Int {
