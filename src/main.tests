@@ -200,6 +200,14 @@ test "a mistake in the suite is explained, and no plan is printed" with scenario
       `the test "a" needs the fixture "db", which isn't listed`,
     )
     expect_refusal(
+      `{"tests": [], "fixtures": [{"name": "db", "setup_ms": 1}, {"name": "db", "setup_ms": 2}]}`,
+      `the fixture "db" is listed twice`,
+    )
+    expect_refusal(
+      `{"tests": [{"name": "a"}], "fixtures": [{"name": "db", "setup_ms": 9007199254740991}]}`,
+      "the tests and fixtures add up to more than 9,007,199,254,740,991 ms",
+    )
+    expect_refusal(
       `{"tests": [], "chains": [["a"]]}`,
       `a chain has the test "a", which isn't listed`,
     )
