@@ -1,0 +1,50 @@
+"""For the scripts beside it: runs the built program, and works out times without it."""
+import bisect
+import json
+import math
+import os
+import statistics
+import subprocess
+
+
+def run(suite, workers):
+    command = [os.environ["PROGRAM"], "--json", "--workers", str(workers)]
+    return subprocess.run(command, input=json.dumps(suite).encode(), stdout=subprocess.PIPE,
+                          check=True, timeout=120).stdout
+
+
+def predict(suite):
+    """Each test's time, worked out from the timings in the suite."""
+    known = {test["name"]: math.ceil(statistics.median(test["timings_ms"]))
+             for test in suite["tests"] if test["timings_ms"]}
+    new_ms = max(math.ceil(statistics.median(known.values())), 1) if known else 1000
+    return {test["name"]: known.get(test["name"], new_ms) for test in suite["tests"]}
+
+
+def bundles_of(suite):
+    """The time and the fixtures of each test or chain. These suites' chains don't overlap."""
+    test_ms = predict(suite)
+    needs = {test["name"]: test["fixtures"] for test in suite["tests"]}
+    chained = {name for chain in suite["chains"] for name in chain}
+    groups = suite["chains"] + [[name] for name in needs if name not in chained]
+    return [(sum(test_ms[name] for name in group), {each for name in group for each in needs[name]})
+            for group in groups]
+
+
+def plain_plan_ms(suite, bundles, workers):
+    """The time of a plain plan, which takes the suite's bundles in this order and fills one shard after
+    another. It's the fastest there is if each test or chain can have a worker to itself."""
+    setup_ms = {fixture["name"]: fixture["setup_ms"] for fixture in suite["fixtures"]}
+    alone_ms = [ms + sum(setup_ms[name] for name in fixtures) for ms, fixtures in bundles]
+
+    def fits(limit_ms):
+        shards, shard_ms, paid = 1, 0, set()
+        for (ms, fixtures), fresh_ms in zip(bundles, alone_ms):
+            shard_ms += ms + sum(setup_ms[name] for name in fixtures - paid)
+            if shard_ms > limit_ms:
+                shards, shard_ms, paid = shards + 1, fresh_ms, set()
+            paid |= fixtures
+        return shards <= workers
+
+    limits = range(max(alone_ms), sum(alone_ms) + 1)
+    return limits[bisect.bisect_left(limits, True, key=fits)]
