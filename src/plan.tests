@@ -1,3 +1,4 @@
+import random
 import ./chains
 import ./samples { HandCount }
 import ./suites {
@@ -161,6 +162,36 @@ test "no plan is faster with exactly 14" {
   for (seed, workers) in [(16, 3), (20, 3), (29, 2), (32, 2), (46, 4), (51, 6), (73, 4), (84, 4)] {
     expect_fastest(seeded(u64(seed), 14), workers)
   }
+}
+
+// A package has 300 s of tests and ten fixtures of its own, which take 200 s. Half of all the tests
+// need the database too, and half the browser.
+fn eight_packages() -> Input {
+  common = [
+    Fixture { name: "database", setup_ms: 30_000 },
+    Fixture { name: "browser", setup_ms: 15_000 },
+  ]
+
+  var given = Input { fixtures: copy common[..], tests: [] }, rng = random.new(1)
+  for package in 0..8 {
+    own = List.filled_by(10, at => Fixture { name: "{package}/{at}", setup_ms: 11_000 + at * 2000 })
+    given.fixtures.extend(own)
+    for at in 0..100 {
+      needed = List.filled_by(2, _ => own[rng.below(10)]) + common.filter(_ => rng.below(2) == 0)
+      given.tests.push(input.Test {
+        name: "{package}/{at}",
+        timings_ms: [3000],
+        fixtures: needed.map(fixture => fixture.name),
+      })
+    }
+  }
+
+  given
+}
+
+test "packages that share a database are planned no slower than with a worker for each" {
+  set_time_limit(120s)
+  expect plan_for(eight_packages(), 8).predicted_ms <= 545_000
 }
 
 fn rescaled(given: Input, scale: fn(Int) -> Int) -> Input {
