@@ -1,14 +1,20 @@
 // Deals bundles to shards in one pass, sharing fixtures for as long as a shard has room.
+import ./cluster { Clusters }
 import ./workload { Bundle, Hand, Workload }
 
+// Where a bundle goes if its fixtures have to be set up, and that costs the same on several hands.
+pub type Style =
+  | spread  // To the emptiest, which keeps unrelated fixtures apart.
+  | pack    // To the fullest, which keeps neighbors in the order together.
+
 // Puts bundles in the order to deal them. Those over `large_ms` go first, while there's still room
-// for them. The rest are grouped by their fixtures, in the order of each fixture's `rank`, and
-// those with none go last, to fill the gaps.
+// for them. The rest are sorted by the `ranks` of their fixtures, and those with none go last, to
+// fill the gaps.
 pub fn arrange(
   work: Workload,
   bundles: [Size],
   large_ms: Int,
-  rank: fn(Size) -> Int,
+  ranks: fn([Size]) -> List<Int>,
 ) -> List<Size> {
   claim is_permutation(result, bundles)
 
@@ -17,14 +23,19 @@ pub fn arrange(
     if bundle.ms > large_ms { return (0, List<Int>(), -work.alone_ms(bundle)) }
 
     // The last rank puts a set of fixtures before its prefixes, which can then join it for free.
-    ranks = bundle.fixtures.map(rank).sorted() + [Int.max_value()]
-    (1, ranks, -bundle.ms)
+    (1, ranks(bundle.fixtures) + [Int.max_value()], -bundle.ms)
   })
 }
 
 // Gives each bundle in `order` to one of `hand_count` hands, trying to keep them within
 // `target_ms`. A bundle that fits nowhere goes where it ends soonest, so every target gives a deal.
-pub fn deal(work: Workload, order: [Size], hand_count: Size, target_ms: Int) -> List<Hand> {
+pub fn deal(
+  work: Workload,
+  order: [Size],
+  hand_count: Size,
+  target_ms: Int,
+  style: Style,
+) -> List<Hand> {
   require hand_count >= 1
   claim result.size == hand_count
 
@@ -40,7 +51,7 @@ pub fn deal(work: Workload, order: [Size], hand_count: Size, target_ms: Int) -> 
       }
     }
 
-    chosen = choose_hand(bundle, hands, added_ms, target_ms)
+    chosen = choose_hand(bundle, hands, added_ms, target_ms, style)
     hands[chosen].bundles.push(number)
     hands[chosen].ms += added_ms[chosen]
     if added_ms[chosen] > bundle.ms {
@@ -51,10 +62,16 @@ pub fn deal(work: Workload, order: [Size], hand_count: Size, target_ms: Int) -> 
   hands
 }
 
-fn choose_hand(bundle: Bundle, hands: [Hand], added_ms: [Int], target_ms: Int) -> Size {
-  var chosen = 0, least = preference(bundle, hands[0].ms, added_ms[0], target_ms)
+fn choose_hand(
+  bundle: Bundle,
+  hands: [Hand],
+  added_ms: [Int],
+  target_ms: Int,
+  style: Style,
+) -> Size {
+  var chosen = 0, least = preference(bundle, hands[0].ms, added_ms[0], target_ms, style)
   for at in 1..hands.size {
-    candidate = preference(bundle, hands[at].ms, added_ms[at], target_ms)
+    candidate = preference(bundle, hands[at].ms, added_ms[at], target_ms, style)
     if candidate < least { (chosen, least) = (at, candidate) }
   }
 
@@ -62,35 +79,56 @@ fn choose_hand(bundle: Bundle, hands: [Hand], added_ms: [Int], target_ms: Int) -
 }
 
 // The hand with the least of these gets the bundle.
-fn preference(bundle: Bundle, hand_ms: Int, added_ms: Int, target_ms: Int) -> (Int, Int, Int) {
+fn preference(
+  bundle: Bundle,
+  hand_ms: Int,
+  added_ms: Int,
+  target_ms: Int,
+  style: Style,
+) -> (Int, Int, Int) {
   overrun_ms = max(hand_ms + added_ms - target_ms, 0)
 
   // Filling the hands that have a fixture one by one leaves the others room for another fixture.
-  shares_all_setup = not bundle.fixtures.is_empty() and added_ms == bundle.ms
-  (overrun_ms, added_ms, if shares_all_setup { -hand_ms } else { hand_ms })
+  prefers_fuller = not bundle.fixtures.is_empty() and (added_ms == bundle.ms or style is :pack)
+  (overrun_ms, added_ms, if prefers_fuller { -hand_ms } else { hand_ms })
 }
 
-// The fastest of a few deals of the whole workload. A low target spreads the tests and repeats
-// their fixtures, and a high one does the opposite, so this bisects for the lowest that's met.
+// The fastest of a few deals of the whole workload.
 pub fn first_deal(work: Workload, hand_count: Size) -> List<Hand> {
   require hand_count >= 1
   claim result.size == hand_count
 
   everything = List.filled_by(work.bundles.size, number => Size(number))
   floor_ms = work.floor_ms(hand_count)
-  longest_first = arrange(work, everything, large_ms: -1, fixture => fixture)
-  var best = deal(work, longest_first, hand_count, floor_ms)
+  longest_first = arrange(work, everything, large_ms: -1, slowest_first)
+  var best = deal(work, longest_first, hand_count, floor_ms, :spread)
 
-  by_fixtures = arrange(work, everything, large_ms: floor_ms / 4, fixture => fixture)
-  var low_ms = floor_ms, high_ms = workload.slowest_ms(best)
+  by_fixtures = arrange(work, everything, large_ms: floor_ms / 4, slowest_first)
+  try_targets(work, by_fixtures, :spread, edit best)
+
+  // If the slowest fixtures are needed all over the suite, that order scatters each package's
+  // tests.
+  clusters = Clusters(work)
+  by_clusters = arrange(work, everything, large_ms: floor_ms / 4, each => clusters.ranks(each))
+  try_targets(work, by_clusters, :pack, edit best)
+  best
+}
+
+fn slowest_first(fixtures: [Size]) -> List<Int> { fixtures.map(fixture => Int(fixture)) }
+
+// Replaces `best` if a deal in this order is faster. A low target spreads the tests and repeats
+// their fixtures, and a high one does the opposite, so this bisects for the lowest that's met.
+fn try_targets(work: Workload, order: [Size], style: Style, edit best: List<Hand>) {
+  require best.size >= 1
+  claim best.size == old best.size
+
+  var low_ms = work.floor_ms(best.size), high_ms = workload.slowest_ms(best)
   while (high_ms - low_ms) * 256 > high_ms {
     target_ms = (low_ms + high_ms) / 2
-    hands = deal(work, by_fixtures, hand_count, target_ms)
+    hands = deal(work, order, best.size, target_ms, style)
     ms = workload.slowest_ms(hands)
     if ms > target_ms { low_ms = target_ms + 1 }
     high_ms = min(high_ms, ms)
     if ms < workload.slowest_ms(best) { best = hands }
   }
-
-  best
 }

@@ -60,10 +60,13 @@ fn deal_again(work: Workload, hands: [Hand], edit rng: random.Rng) -> List<Hand>
   }
 
   // Longest first is a good order but not always the best, so a few bundles trade places.
-  var order = deal.arrange(work, bundles, large_ms, fixture => ranks[fixture])
+  var order = deal.arrange(work, bundles, large_ms, fixtures => {
+    fixtures.map(fixture => ranks[fixture]).sorted()
+  })
+
   for _ in 0..min(rng.below(4), order.size) {
     order.swap(rng.below(order.size), rng.below(order.size))
   }
 
-  deal.deal(work, order, hands.size, target_ms)
+  deal.deal(work, order, hands.size, target_ms, :spread)
 }
