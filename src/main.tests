@@ -50,6 +50,16 @@ test "says why another worker wouldn't help" with scenarios {
   })
 }
 
+test "chains that share a test aren't blamed as if they were one chain" with scenarios {
+  suite_json = `{"tests": [{"name": "login"}, {"name": "pay"}, {"name": "search"}], `
+    + `"chains": [["login", "pay"], ["login", "search"]]}`
+  with_tool(() => {
+    expect run_command("-w 2", input: suite_json).stdout.ends_with(
+      "wouldn't help: \"login\" and the 2 tests chained with it take that long on a shard of their own.\n"
+    )
+  })
+}
+
 test "--shard prints one worker's tests, in the order to run them" with scenarios {
   with_tool(() => {
     expect run_command("-w 2 --shard 2 shop")
