@@ -1,0 +1,36 @@
+import ./input { Input }
+import ./samples { HandCount }
+import ./suites { SampleInput, model_groups, model_shard_ms }
+
+// The sets of tests that a user could take these words to mean.
+fn readings(words: Str, given: Input) -> List<List<Name>> {
+  var meanings = List<List<Name>>()
+  for group in model_groups(given) {
+    others = (group.size - 1).with_noun("test", "tests")
+    for name in group {
+      if words.contains("the test \"{name}\"") { meanings.push([name]) }
+      if words.contains("\"{name}\" and the {others} chained with it") { meanings.push(group) }
+    }
+  }
+
+  for chain in given.chains {
+    if chain.first() is some(name) and words.contains("the chain that starts with \"{name}\"") {
+      meanings.push(chain)
+    }
+  }
+
+  meanings
+}
+
+test "whatever the advice blames takes the whole time, as a user would read it" (
+  sample: SampleInput,
+  workers: HandCount,
+) {
+  given = sample.input()
+  planned = plan.plan_for(given, workers)
+  advised = advice.advise(given, planned)
+  if advised is not :cannot_help(_) { return }
+
+  meanings = readings(advice_text(planned, advised), given)
+  expect meanings.map(names => model_shard_ms(given, names)) == [planned.predicted_ms]
+}
