@@ -17,7 +17,8 @@
 4. Shuffling my input never changes the plan, so each worker can work out the same one for itself.
 5. I get one shard for each worker, and the build's time is the slowest shard's.
 6. If I'm told that another worker would help, asking for one more gives me the time I was promised.
-7. If I'm told that a test or a chain takes the whole time, it does, and no count of workers is faster.
+7. If I'm told that a test or some chained tests take the whole time, they do, and no count of workers
+   is faster.
 8. My suite is never refused unless it has a mistake.
 
 ## Other rules
@@ -27,7 +28,8 @@
   reader keeps each number exact.
 - There may be up to 1,000,000 workers, so that a mistyped count is refused and can't fill the memory.
 - A fixture that a test lists twice is paid for once, and one that no test needs isn't paid for.
-- Chains that share a test count as one chain, which the advice names by the first test to run.
+- If chained tests take the whole time, the advice names the first to run and counts the others, which
+  may be from several chains that share a test.
 - If the chains go in several circles, the refusal names one of them.
 - A chain of one test, or of none, changes nothing.
 - Shards are listed slowest first. Within one, tests go by name, except that chained tests run as a

@@ -41,7 +41,7 @@ test "prints the plan for a file or for standard input" with scenarios {
 test "says why another worker wouldn't help" with scenarios {
   with_tool(() => {
     expect run_command("-w 5 shop").stdout.ends_with(
-      "wouldn't help: the chain that starts with \"orders/create\" takes that long on a shard of its own.\n"
+      "wouldn't help: \"orders/create\" and the 1 test chained with it take that long on a shard of their own.\n"
     )
     expect run_command("-w 2", input: `{"tests": [{"name": "a"}]}`).stdout
       .ends_with("wouldn't help: the test \"a\" takes that long on a shard of its own.\n")
@@ -157,8 +157,12 @@ fn expected_advice(whole: PrintedPlan) -> Text {
 
   blamed =
     whole.another_worker.bottleneck else return "wouldn't help: no faster plan was found for {more}"
-  kind = if blamed.size == 1 { "the test" } else { "the chain that starts with" }
-  "wouldn't help: {kind} \"{blamed[0]}\" takes that long on a shard of its own"
+  if blamed.size == 1 {
+    return "wouldn't help: the test \"{blamed[0]}\" takes that long on a shard of its own"
+  }
+
+  others = (blamed.size - 1).with_noun("test", "tests")
+  "wouldn't help: \"{blamed[0]}\" and the {others} chained with it take that long on a shard of their own"
 }
 
 // Each worker asks for its own shard, and has the suite in an order of its own.

@@ -22,18 +22,19 @@ fn advice_text(plan: Plan, advice: Advice) -> Text {
       saved = milliseconds(plan.predicted_ms - ms)
       "Another worker would help: {more} would take {milliseconds(ms)}, which saves {saved}."
     }
-    :cannot_help(tests) =>
-      "Another worker wouldn't help: {bundle_name(tests)} takes that long on a shard of its own."
+    :cannot_help(tests) => "Another worker wouldn't help: {blame(tests)}."
     :no_faster_plan_found => "Another worker wouldn't help: no faster plan was found for {more}."
   }
 }
 
-fn bundle_name(tests: [Name]) -> Text {
+// Several tests aren't called a chain, since they may be from many chains that share a test.
+fn blame(tests: [Name]) -> Text {
   if tests.size == 1 {
-    "the test \"{tests[0]}\""
-  } else {
-    "the chain that starts with \"{tests[0]}\""
+    return "the test \"{tests[0]}\" takes that long on a shard of its own"
   }
+
+  others = (tests.size - 1).with_noun("test", "tests")
+  "\"{tests[0]}\" and the {others} chained with it take that long on a shard of their own"
 }
 
 // `width` is that of the longest time in the plan.

@@ -13,12 +13,6 @@ fn readings(words: Str, given: Input) -> List<List<Name>> {
     }
   }
 
-  for chain in given.chains {
-    if chain.first() is some(name) and words.contains("the chain that starts with \"{name}\"") {
-      meanings.push(chain)
-    }
-  }
-
   meanings
 }
 
