@@ -9,6 +9,17 @@
 - **May a test be in two chains?** It's allowed. Both orders are kept, on one shard, and chains that
   contradict each other are refused.
 - **How much must another worker save to "help"?** Any saving counts, and its size is printed.
+- **May a worker be idle while another has many tests?** It may, if that's no slower, which saves
+  setting up fixtures again. But `--shard` then prints nothing, and a runner that's given no names
+  may run every test. The alternative is to give each worker a test whenever there are enough.
+- **Is a test that's timed at 0 ms free?** It's taken to be, so thousands of very quick tests can
+  all go to one shard. The alternative is to count each as at least 1 ms, as a new test is.
+- **May more workers get a slower plan?** Beyond 14 tests or chains they may, by a few percent. To
+  rule that out, each run would have to plan for every smaller count of workers too.
+- **How near the best must a large plan be?** The search takes seconds at most on a usual suite. With
+  scattered mixes of many fixtures, a different search has found plans over 10% faster.
+- **May a name have a line break that isn't ASCII,** such as U+0085 or U+2028? It may, and is printed
+  as it is, so a reader that splits lines there sees two names. The alternative is to refuse the suite.
 
 ## Rules that must always hold
 1. Every test of mine runs exactly once, even a new one with no timings.
