@@ -1,23 +1,9 @@
 # Notes
 
 ## Open questions about the spec
-- **How do several timings become one prediction?** The spec doesn't say. The median is used, since
-  it ignores one freak run and doesn't depend on the timings' order. So a newer timing counts no
-  more than an older one, and the caller decides which are recent.
-- **How long is a test with no timings?** It's taken to be as long as the median test that has some,
-  and at least 1 ms. If none has any, each gets 1,000 ms.
-- **May a test be in two chains?** It's allowed. Both orders are kept, on one shard, and chains that
-  contradict each other are refused.
-- **How much must another worker save to "help"?** Any saving counts, and its size is printed.
 - **May a worker be idle while another has many tests?** It may, if that's no slower, which saves
   setting up fixtures again. But `--shard` then prints nothing, and a runner that's given no names
   may run every test. The alternative is to give each worker a test whenever there are enough.
-- **Is a test that's timed at 0 ms free?** It's taken to be, so thousands of very quick tests can
-  all go to one shard. The alternative is to count each as at least 1 ms, as a new test is.
-- **May more workers get a slower plan?** Beyond 14 tests or chains they may, by a few percent. To
-  rule that out, each run would have to plan for every smaller count of workers too.
-- **How near the best must a large plan be?** The search takes seconds at most on a usual suite. With
-  scattered mixes of many fixtures, a different search has found plans over 10% faster.
 - **May a name have a line break that isn't ASCII,** such as U+0085 or U+2028? It may, and is printed
   as it is, so a reader that splits lines there sees two names. The alternative is to refuse the suite.
 
@@ -31,10 +17,19 @@
 7. If I'm told that a test or some chained tests take the whole time, they do, and no count of workers
    is faster.
 8. My suite is never refused unless it has a mistake.
+9. Each test's predicted time is at least 1 ms, and is the same however I shuffle my input.
+   - A timed test takes the median of its timings, or 1 ms if that's 0.
+   - A new test is guessed from its fixtures. Each has the median predicted time of the timed tests
+     that need it, each test counted once, and the guess is the largest of those medians.
+   - A fixture that no timed test needs is passed over. If none is left, the guess is the median
+     predicted time of all timed tests, or 1,000 ms if no test is timed.
 
 ## Other rules
 - A name can't be empty or contain an ASCII control character. Names are compared byte for byte.
-- The median of an even count of timings is halfway between the middle two, rounded up.
+- The median of an even count of times is halfway between the middle two, rounded up.
+- A newer timing counts no more than an older one, so the caller decides which are recent.
+- A fixture may cost 0 ms, and still counts toward a new test's guess.
+- Another worker helps if it saves any time at all.
 - All the tests' predicted times and the fixtures' may add up to 2^53 - 1 ms, so that any JSON
   reader keeps each number exact.
 - There may be up to 1,000,000 workers, so that a mistyped count is refused and can't fill the memory.
