@@ -236,6 +236,19 @@ test "a mistake in the suite is explained, and no plan is printed" with scenario
   })
 }
 
+test "a name that some readers take for two lines is refused" with scenarios {
+  with_tool(() => {
+    expect_refusal(
+      `{"tests": [{"name": "caf\u00e9\u00a0\u2027"}, {"name": "a\u2028b"}]}`,
+      `"tests[1].name": must not contain a line break`,
+    )
+    expect_refusal(
+      `{"fixtures": [{"name": "data\u0085base", "setup_ms": 5}], "tests": [{"name": "a"}]}`,
+      `"fixtures[0].name": must not contain a line break`,
+    )
+  })
+}
+
 test "a wrong command line or a missing file exits with 2" with scenarios {
   with_tool(() => {
     expect run_command("-w 2 x")
