@@ -4,8 +4,6 @@
 - **May a worker be idle while another has many tests?** It may, if that's no slower, which saves
   setting up fixtures again. But `--shard` then prints nothing, and a runner that's given no names
   may run every test. The alternative is to give each worker a test whenever there are enough.
-- **May a name have a line break that isn't ASCII,** such as U+0085 or U+2028? It may, and is printed
-  as it is, so a reader that splits lines there sees two names. The alternative is to refuse the suite.
 
 ## Rules that must always hold
 1. Every test of mine runs exactly once, even a new one with no timings.
@@ -25,7 +23,8 @@
      predicted time of all timed tests, or 1,000 ms if no test is timed.
 
 ## Other rules
-- A name can't be empty or contain an ASCII control character. Names are compared byte for byte.
+- A name can't be empty, or contain an ASCII control character or one of the line breaks U+0085,
+  U+2028 and U+2029. Names are compared byte for byte.
 - The median of an even count of times is halfway between the middle two, rounded up.
 - A newer timing counts no more than an older one, so the caller decides which are recent.
 - A fixture may cost 0 ms, and still counts toward a new test's guess.

@@ -7,10 +7,17 @@ pub const max_ms = (1 << 53) - 1
 pub type Milliseconds = Int where 0 <= it <= max_ms
 
 // Names are printed one to a line, so a line break in one would look like two tests.
-pub type Name = Text where is_name(it), "must not be empty or contain a control character"
+pub type Name = Text
+  where is_name(it), "must not be empty or contain a control character",
+    not has_unicode_line_break(it), "must not contain a line break"
 
 fn is_name(text: Str) -> Bool {
   not text.is_empty() and text.bytes.all(byte => byte >= ' ' and byte != 0x7f)
+}
+
+// These are the line breaks that aren't ASCII control characters.
+fn has_unicode_line_break(text: Str) -> Bool {
+  text.contains("\u{85}") or text.contains("\u{2028}") or text.contains("\u{2029}")
 }
 
 pub data Fixture { name: Name, setup_ms: Milliseconds }
