@@ -6,12 +6,14 @@ import ./input { Milliseconds, Test }
 // What a new test is expected to take if no test in the suite has a timing.
 const fallback_ms = 1000
 
-// A guess of 0 would let every new test pile up on one shard.
 pub fn guess_ms(tests: [Test]) -> Milliseconds {
   claim result >= 1, result == expected_new_ms(tests)
 
-  max(median(tests.filter_map(test => median(test.timings_ms))) else fallback_ms, 1)
+  median(tests.filter_map(test => timed_ms(test))) else fallback_ms
 }
+
+// This is none for a new test. If tests could be free, any number could pile up on one shard.
+pub fn timed_ms(test: Test) -> Milliseconds? { max(try median(test.timings_ms), 1) }
 
 // Of an even count, this is halfway between the middle two, rounded up.
 pub fn median(timings: [Milliseconds]) -> Milliseconds? {
@@ -34,17 +36,22 @@ pub fn median(timings: [Milliseconds]) -> Milliseconds? {
 
 // The time that a plan has to give `test`, which is one of `all_tests`.
 pub spec fn expected_ms(test: Test, all_tests: [Test]) -> Int {
-  claim result >= 0
+  claim result >= 1
 
-  if test.timings_ms.size > 0 { middle(test.timings_ms) } else { expected_new_ms(all_tests) }
+  if test.timings_ms.size > 0 { expected_timed_ms(test) } else { expected_new_ms(all_tests) }
+}
+
+spec fn expected_timed_ms(test: Test) -> Int {
+  if middle(test.timings_ms) == 0 { 1 } else { middle(test.timings_ms) }
 }
 
 spec fn expected_new_ms(all_tests: [Test]) -> Int {
-  if medians(all_tests).size > 0 { max(middle(medians(all_tests)), 1) } else { 1000 }
+  if known_times(all_tests).size > 0 { middle(known_times(all_tests)) } else { 1000 }
 }
 
-spec fn medians(tests: [Test]) -> [Int] {
-  tests.filter(test => test.timings_ms.size > 0).map(test => middle(test.timings_ms))
+// The predicted times of those that are timed.
+spec fn known_times(tests: [Test]) -> [Int] {
+  tests.filter(test => test.timings_ms.size > 0).map(test => expected_timed_ms(test))
 }
 
 // The median, defined by counting and not by sorting.
@@ -52,6 +59,7 @@ spec fn middle(times: [Int]) -> Int {
   opaque
 
   claim if times.all(ms => ms >= 0) { result >= 0 }
+  claim if times.size > 0 and times.all(ms => ms >= 1) { result >= 1 }
 
   half = times.size / 2
   if times.size % 2 == 1 { return ranked(times, half) }

@@ -83,6 +83,37 @@ test "--json prints the plan and the advice" with scenarios {
   })
 }
 
+test "a test that's timed at 0 ms is printed, added up and used for a guess as 1 ms"
+    with scenarios {
+  with_tool(() => {
+    timed = `{"tests": [{"name": "a", "timings_ms": [0]}, {"name": "b", "timings_ms": [0, 0, 9]}, `
+      + `{"name": "c", "timings_ms": [3]}]}`
+    expect run_command("-w 2 --json", input: timed).stdout
+      == `{"predicted_ms":3,"another_worker":{"helps":false,"saves_ms":0,"bottleneck":["c"]},`
+        + `"shards":[{"shard":1,"predicted_ms":3,"fixtures":[],"tests":[`
+        + `{"name":"c","predicted_ms":3,"is_new":false}]},`
+        + `{"shard":2,"predicted_ms":2,"fixtures":[],"tests":[`
+        + `{"name":"a","predicted_ms":1,"is_new":false},`
+        + `{"name":"b","predicted_ms":1,"is_new":false}]}]}`
+        + "\n"
+
+    with_new = `{"tests": [{"name": "a", "timings_ms": [0]}, {"name": "b", "timings_ms": [6]}, `
+      + `{"name": "c"}]}`
+    expect run_command("-w 2", input: with_new).stdout == """
+      Shard 1: 6 ms, 1 test
+        test      6 ms  b
+
+      Shard 2: 5 ms, 2 tests
+        test      1 ms  a
+        new test  4 ms  c
+
+      Predicted build time: 6 ms on 2 workers.
+      Another worker wouldn't help: the test "b" takes that long on a shard of its own.
+
+      """
+  })
+}
+
 // The JSON output as README.md describes it.
 data PrintedPlan is Json {
   predicted_ms: Int,

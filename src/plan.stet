@@ -60,6 +60,13 @@ pub fn plan_for(given: Input, workers: Workers) -> Plan {
     }
   }
 
+  // No test is free.
+  claim if succeeds {
+    every shard in result.shards {
+      every test in shard.tests { test.ms >= 1 }
+    }
+  }
+
   claim if succeeds {
     every shard in result.shards {
       shard.predicted_ms == alone_ms(shard.tests.map(test => test.name), given)

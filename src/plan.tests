@@ -46,6 +46,12 @@ test "an empty suite has an empty shard for each worker" {
     == Plan { shards: [empty, empty], predicted_ms: 0, bottleneck: none }
 }
 
+test "tests that are timed at 0 ms are spread over the workers" {
+  tests = List.filled_by(1000, at => input.Test { name: "{at}", timings_ms: [0] })
+  expect plan_for(Input { tests }, 4).shards.map(shard => (shard.tests.size, shard.predicted_ms))
+    == List.filled(4, (250, 250))
+}
+
 test "the longest suite that's allowed can be planned" {
   count = each(3, 40)
   ms = input.max_ms / (count + 1)

@@ -69,7 +69,7 @@ pub fn Suite.new(given: Input) -> Suite {
     test = given.tests[at]
     Test {
       name: test.name,
-      ms: estimate.median(test.timings_ms) else new_test_ms,
+      ms: estimate.timed_ms(test) else new_test_ms,
       is_new: test.timings_ms.is_empty(),
       fixtures: test.fixtures,
       place: places[at],

@@ -35,9 +35,9 @@ test "a fixture with no setup time listed is refused" {
 }
 
 test "times that add up to too much are refused" {
-  expect Suite(Input { tests: [timed("a", [input.max_ms]), timed("b", [0])] }).tests.size == 2
+  expect Suite(Input { tests: [timed("a", [input.max_ms - 1]), timed("b", [0])] }).tests.size == 2
   expect Suite(Input {
-    tests: [timed("a", [input.max_ms]), timed("b", [1])],
+    tests: [timed("a", [input.max_ms]), timed("b", [each(0, 1)])],
   }) fails Problem.too_long
 
   many = List.filled_by(2000, at => timed("test {at}", [input.max_ms]))

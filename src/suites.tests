@@ -96,11 +96,11 @@ pub fn model_test_ms(given: Input, name: Name) -> Int {
   var medians = Map<Name, Int>()
   for test in given.tests {
     if test.timings_ms.is_empty() { continue }
-    medians[test.name] = model_median(test.timings_ms.map(ms => Int(ms)))
+    medians[test.name] = max(model_median(test.timings_ms.map(ms => Int(ms))), 1)
   }
 
   if medians.is_empty() { return 1000 }
-  medians.get(name) else max(model_median(medians.values()), 1)
+  medians.get(name) else model_median(medians.values())
 }
 
 pub fn model_fixtures(given: Input, names: [Name]) -> List<Fixture> {

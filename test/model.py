@@ -15,9 +15,9 @@ def run(suite, workers):
 
 def predict(suite):
     """Each test's time, worked out from the timings in the suite."""
-    known = {test["name"]: math.ceil(statistics.median(test["timings_ms"]))
+    known = {test["name"]: math.ceil(statistics.median(test["timings_ms"])) or 1
              for test in suite["tests"] if test["timings_ms"]}
-    new_ms = max(math.ceil(statistics.median(known.values())), 1) if known else 1000
+    new_ms = math.ceil(statistics.median(known.values())) if known else 1000
     return {test["name"]: known.get(test["name"], new_ms) for test in suite["tests"]}
 
 

@@ -45,13 +45,13 @@ proof fn order_keeps_middle(a: [Int], b: [Int]) {
   order_keeps_rank(a, b, a.size / 2)
 }
 
-proof fn same_medians(a: [Test], b: [Test]) {
+proof fn same_known_times(a: [Test], b: [Test]) {
   require a.size == b.size,
     every at in 0..a.size { is_permutation(a[at].timings_ms, b[at].timings_ms) }
-  claim medians(a) == medians(b)
+  claim known_times(a) == known_times(b)
 
   if a.size > 0 {
-    same_medians(a[..a.size - 1], b[..a.size - 1])
+    same_known_times(a[..a.size - 1], b[..a.size - 1])
     order_keeps_middle(a[a.size - 1].timings_ms, b[a.size - 1].timings_ms)
   }
 }
@@ -65,6 +65,6 @@ pub proof fn normalizing_keeps_estimates(given: [Test], tidied: [Test], normaliz
     order_keeps_middle(given[at].timings_ms, tidied[at].timings_ms)
   }
 
-  same_medians(given, tidied)
-  order_keeps_middle(medians(normalized), medians(given))
+  same_known_times(given, tidied)
+  order_keeps_middle(known_times(normalized), known_times(given))
 }
