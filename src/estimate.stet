@@ -1,19 +1,38 @@
 // Predicts a test's time from the timings that the user gave.
 part proofs/estimate
 
-import ./input { Milliseconds, Test }
+import ./input { Milliseconds, Name, Test }
 
 // What a new test is expected to take if no test in the suite has a timing.
 const fallback_ms = 1000
 
-pub fn guess_ms(tests: [Test]) -> Milliseconds {
-  claim result >= 1, result == expected_new_ms(tests)
+// Returns each test's time. A new test is guessed from the timed tests that share its fixtures.
+pub fn predict(tests: [Test]) -> List<Milliseconds> {
+  claim result.size == tests.size
+  claim every at, test in tests { result[at] == expected_ms(test, tests) }
 
-  median(tests.filter_map(test => timed_ms(test))) else fallback_ms
+  usual_ms = median(tests.filter_map(test => timed_ms(test))) else fallback_ms
+  medians = medians_by_fixture(tests)
+  tests.map(test => {
+    timed_ms(test) else test.fixtures.filter_map(name => medians.get(name)).max() else usual_ms
+  })
 }
 
 // This is none for a new test. If tests could be free, any number could pile up on one shard.
-pub fn timed_ms(test: Test) -> Milliseconds? { max(try median(test.timings_ms), 1) }
+fn timed_ms(test: Test) -> Milliseconds? { max(try median(test.timings_ms), 1) }
+
+// For each fixture that a timed test needs, the median time of the timed tests that need it.
+fn medians_by_fixture(tests: [Test]) -> Map<Name, Milliseconds> {
+  var times = Map<Name, List<Milliseconds>>()
+  for test in tests {
+    ms = timed_ms(test) else continue
+    for name in Set.of(test.fixtures) { times.get_or_insert(name, []).push(ms) }
+  }
+
+  var medians = Map<Name, Milliseconds>()
+  for name, its_times in times { medians[name] = median(its_times) else never }
+  medians
+}
 
 // Of an even count, this is halfway between the middle two, rounded up.
 pub fn median(timings: [Milliseconds]) -> Milliseconds? {
@@ -38,15 +57,21 @@ pub fn median(timings: [Milliseconds]) -> Milliseconds? {
 pub spec fn expected_ms(test: Test, all_tests: [Test]) -> Int {
   claim result >= 1
 
-  if test.timings_ms.size > 0 { expected_timed_ms(test) } else { expected_new_ms(all_tests) }
+  if test.timings_ms.size > 0 { expected_timed_ms(test) } else { expected_new_ms(test, all_tests) }
 }
 
 spec fn expected_timed_ms(test: Test) -> Int {
   if middle(test.timings_ms) == 0 { 1 } else { middle(test.timings_ms) }
 }
 
-spec fn expected_new_ms(all_tests: [Test]) -> Int {
+spec fn expected_new_ms(test: Test, all_tests: [Test]) -> Int {
+  known = test.fixtures.filter(name => times_with(name, all_tests).size > 0)
+  if known.map(name => middle(times_with(name, all_tests))).max() is some(ms) { return ms }
   if known_times(all_tests).size > 0 { middle(known_times(all_tests)) } else { 1000 }
+}
+
+spec fn times_with(fixture: Name, tests: [Test]) -> [Int] {
+  known_times(tests.filter(test => test.fixtures.has(fixture)))
 }
 
 // The predicted times of those that are timed.

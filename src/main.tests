@@ -12,10 +12,10 @@ fn with_tool(scene: fn()) {
 }
 
 const shop_plan = """
-  Shard 1: 14,550 ms, 4 tests
+  Shard 1: 14,800 ms, 4 tests
     fixture    5,000 ms  browser
     test       2,500 ms  pages/home
-    new test   2,250 ms  pages/search
+    new test   2,500 ms  pages/search
     test         700 ms  prices/rounding
     test       4,100 ms  prices/tax
 
@@ -25,8 +25,8 @@ const shop_plan = """
     test       1,500 ms  orders/cancel
     test       3,000 ms  stock/count
 
-  Predicted build time: 14,550 ms on 2 workers.
-  Another worker would help: 3 would take 13,850 ms, which saves 700 ms.
+  Predicted build time: 14,800 ms on 2 workers.
+  Another worker would help: 3 would take 14,100 ms, which saves 700 ms.
 
   """
 
@@ -111,6 +111,39 @@ test "a test that's timed at 0 ms is printed, added up and used for a guess as 1
       Another worker wouldn't help: the test "b" takes that long on a shard of its own.
 
       """
+  })
+}
+
+test "a new test's guess comes from its fixtures, and is printed and added up" with scenarios {
+  suite_json = `{"fixtures": [{"name": "browser", "setup_ms": 1000}, `
+    + `{"name": "database", "setup_ms": 2000}, `
+    + `{"name": "seed", "setup_ms": 50}], `
+    + `"tests": [{"name": "home", "timings_ms": [4000], "fixtures": ["browser", "database", "database"]}, `
+    + `{"name": "login", "timings_ms": [6001], "fixtures": ["browser"]}, `
+    + `{"name": "orders", "timings_ms": [300], "fixtures": ["database"]}, `
+    + `{"name": "stock", "timings_ms": [500], "fixtures": ["database"]}, `
+    + `{"name": "round", "timings_ms": [10]}, `
+    + `{"name": "tax", "timings_ms": [20]}, `
+    + `{"name": "new/cart", "fixtures": ["database", "browser", "seed"]}, `
+    + `{"name": "new/refund", "timings_ms": [], "fixtures": ["database"]}, `
+    + `{"name": "new/seeded", "fixtures": ["seed"]}]}`
+  expected = `{"predicted_ms":19782,"another_worker":{"helps":true,"saves_ms":7731},`
+    + `"shards":[{"shard":1,"predicted_ms":19782,"fixtures":[`
+    + `{"name":"browser","setup_ms":1000},`
+    + `{"name":"database","setup_ms":2000},`
+    + `{"name":"seed","setup_ms":50}],"tests":[`
+    + `{"name":"home","predicted_ms":4000,"is_new":false},`
+    + `{"name":"login","predicted_ms":6001,"is_new":false},`
+    + `{"name":"new/cart","predicted_ms":5001,"is_new":true},`
+    + `{"name":"new/refund","predicted_ms":500,"is_new":true},`
+    + `{"name":"new/seeded","predicted_ms":400,"is_new":true},`
+    + `{"name":"orders","predicted_ms":300,"is_new":false},`
+    + `{"name":"round","predicted_ms":10,"is_new":false},`
+    + `{"name":"stock","predicted_ms":500,"is_new":false},`
+    + `{"name":"tax","predicted_ms":20,"is_new":false}]}]}`
+  with_tool(() => {
+    expect run_command("-w 1 --json", input: suite_json)
+      == CommandResult { stdout: expected + "\n" }
   })
 }
 

@@ -162,7 +162,7 @@ test "no plan is faster, up to 14 tests or chains" (seed: u64, groups: UpTo14, w
 }
 
 // The search for larger suites finds the fastest plan of most that are this small, but of only
-// one of these.
+// three of these.
 test "no plan is faster with exactly 14" {
   set_time_limit(120s)
   for (seed, workers) in [(16, 3), (20, 3), (29, 2), (32, 2), (46, 4), (51, 6), (73, 4), (84, 4)] {

@@ -64,12 +64,12 @@ pub fn Suite.new(given: Input) -> Suite {
   }
 
   places = chains.place_tests(test_names, given.chains)
-  new_test_ms = estimate.guess_ms(given.tests)
+  predicted_ms = estimate.predict(given.tests)
   tests = List.filled_by(given.tests.size, at => {
     test = given.tests[at]
     Test {
       name: test.name,
-      ms: estimate.timed_ms(test) else new_test_ms,
+      ms: predicted_ms[at],
       is_new: test.timings_ms.is_empty(),
       fixtures: test.fixtures,
       place: places[at],

@@ -2,7 +2,7 @@ fn timed(name: Name, timings_ms: List<Milliseconds>) -> input.Test {
   input.Test { name, timings_ms }
 }
 
-test "a new test is predicted to take as long as the median test" {
+test "a new test with no fixture is predicted to take as long as the median test" {
   tests = [timed("a", [10, 10, 10, 10]), timed("b", [30]), timed("c", [900]), timed("new", [])]
   suite = Suite(Input { tests: copy tests[..] })
   expect suite.tests.map(test => (test.ms, test.is_new))

@@ -92,15 +92,23 @@ fn model_median(times: [Int]) -> Int {
   left.sum().ceil_div(left.size)
 }
 
+fn model_timed_ms(test: input.Test) -> Int {
+  max(model_median(test.timings_ms.map(ms => Int(ms))), 1)
+}
+
 pub fn model_test_ms(given: Input, name: Name) -> Int {
-  var medians = Map<Name, Int>()
-  for test in given.tests {
-    if test.timings_ms.is_empty() { continue }
-    medians[test.name] = max(model_median(test.timings_ms.map(ms => Int(ms))), 1)
+  test = given.tests.first_where(each => each.name == name) else never
+  if not test.timings_ms.is_empty() { return model_timed_ms(test) }
+
+  timed = given.tests.filter(each => not each.timings_ms.is_empty())
+  var guess = 0
+  for fixture in test.fixtures {
+    times = timed.filter(each => each.fixtures.has(fixture)).map(each => model_timed_ms(each))
+    if not times.is_empty() { guess = max(guess, model_median(times)) }
   }
 
-  if medians.is_empty() { return 1000 }
-  medians.get(name) else model_median(medians.values())
+  if guess > 0 { return guess }
+  if timed.is_empty() { 1000 } else { model_median(timed.map(each => model_timed_ms(each))) }
 }
 
 pub fn model_fixtures(given: Input, names: [Name]) -> List<Fixture> {

@@ -15,10 +15,23 @@ def run(suite, workers):
 
 def predict(suite):
     """Each test's time, worked out from the timings in the suite."""
-    known = {test["name"]: math.ceil(statistics.median(test["timings_ms"])) or 1
+    def median(times):
+        return math.ceil(statistics.median(times))
+
+    known = {test["name"]: median(test["timings_ms"]) or 1
              for test in suite["tests"] if test["timings_ms"]}
-    new_ms = math.ceil(statistics.median(known.values())) if known else 1000
-    return {test["name"]: known.get(test["name"], new_ms) for test in suite["tests"]}
+    users = {}
+    for test in suite["tests"]:
+        if test["name"] in known:
+            for fixture in test["fixtures"]:
+                users.setdefault(fixture, set()).add(test["name"])
+    medians = {fixture: median([known[name] for name in names]) for fixture, names in users.items()}
+    usual_ms = median(known.values()) if known else 1000
+
+    def guess(test):
+        return max((medians[name] for name in test["fixtures"] if name in medians), default=usual_ms)
+
+    return {test["name"]: known.get(test["name"]) or guess(test) for test in suite["tests"]}
 
 
 def bundles_of(suite):
