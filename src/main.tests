@@ -68,6 +68,44 @@ test "--shard prints one worker's tests, in the order to run them" with scenario
   })
 }
 
+// One test of 60 s, perhaps one of 30 s, and some quick ones that need a database.
+fn lopsided(quick_count: Size, setup_ms: input.Milliseconds, has_lint: Bool) -> Input {
+  var tests = List.filled_by(quick_count, at => input.Test {
+    name: "t{(at + 1).zero_pad(2)}",
+    timings_ms: [100],
+    fixtures: ["database"],
+  })
+
+  tests.push(input.Test { name: "import", timings_ms: [60_000] })
+  if has_lint {
+    tests.push(input.Test { name: "lint", timings_ms: [30_000] })
+  }
+
+  Input { fixtures: [Fixture { name: "database", setup_ms }], tests }
+}
+
+test "every worker gets a test, even if that saves no time" with scenarios {
+  with_tool(() => {
+    whole = printed_plan(4, lopsided(100, setup_ms: 8000, has_lint: false))
+    expect whole.predicted_ms == 60_000
+    expect whole.shards.count(shard => shard.tests.is_empty()) == 0
+
+    expect printed("-w 4 --shard 4", lopsided(20, setup_ms: 40_000, has_lint: true)) == "lint\n"
+    chained = Input { ..lopsided(4, setup_ms: 40_000, has_lint: true), chains: [["t02", "t01"]] }
+    expect printed("-w 4 --shard 4", chained) == "lint\n"
+  })
+}
+
+test "a chain isn't parted for an idle worker, whose shard comes last" with scenarios {
+  suite_json =
+    `{"tests": [{"name": "a", "timings_ms": [5000]}, {"name": "b", "timings_ms": [300]}, `
+      + `{"name": "c", "timings_ms": [200]}], "chains": [["c", "b"]]}`
+  with_tool(() => {
+    expect run_command("-w 3 --shard 2", input: suite_json) == CommandResult { stdout: "c\nb\n" }
+    expect run_command("-w 3 --shard 3", input: suite_json) == CommandResult {}
+  })
+}
+
 test "--json prints the plan and the advice" with scenarios {
   suite_json = `{"fixtures": [{"name": "db", "setup_ms": 5}], "tests": [`
     + `{"name": "a", "timings_ms": [7], "fixtures": ["db"]}, {"name": "b"}]}`
