@@ -43,6 +43,13 @@ pub fn plan_for(given: Input, workers: Workers) -> Plan {
 
   claim if succeeds { keeps_chains(result.shards, given.chains) }
 
+  // No worker is idle while another has tests that could be parted without breaking a chain.
+  claim if succeeds and result.shards.any(shard => shard.tests.is_empty()) {
+    every shard in result.shards {
+      cannot_be_parted(shard.tests.map(test => test.name), given.chains)
+    }
+  }
+
   // No fixture is listed twice, so each is counted once, if one of the shard's tests needs it.
   claim if succeeds { given.fixtures.all_distinct(fixture => fixture.name) }
   claim if succeeds {

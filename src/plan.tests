@@ -147,6 +147,23 @@ test "a chain of one test or of none, or a fixture that's listed again, changes 
     == plan_for(given, workers).shards.map(shard => (shard.names(), shard.predicted_ms))
 }
 
+type UpTo24 = Size where 1 <= it <= 24
+
+// Beside a test that's far longer than the rest, there's no time to gain by spreading those.
+test "as many workers get tests as there are tests or chains for, and idle ones come last" (
+  seed: u64,
+  groups: UpTo24,
+  workers: UpTo24,
+) {
+  set_time_limit(120s)
+  var given = seeded(seed, groups)
+  if each(false, true) { given.tests[0].timings_ms = [1_000_000] }
+
+  shards = plan_for(given, workers).shards
+  expect shards.map(shard => shard.tests.is_empty()) == List.filled_by(workers, at => at >= groups)
+  expect shards.map(shard => -shard.predicted_ms).is_sorted()
+}
+
 fn expect_fastest(given: Input, workers: Size) {
   plan_ms = plan_for(given, workers).predicted_ms
   expect can_finish_within(plan_ms, given, workers)

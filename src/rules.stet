@@ -58,13 +58,17 @@ pub spec fn is_bottleneck(names: [Name], ms: Int, given: Input) -> Bool {
     and (every name in names {
       any test in given.tests { test.name == name }
     })
-    and every side: List<Name> {
-      if splits_no_chain(side, given.chains) {
-        every a in names {
-          every b in names { side.has(a) == side.has(b) }
-        }
+    and cannot_be_parted(names, given.chains)
+}
+
+spec fn cannot_be_parted(names: [Name], chains: [Chain]) -> Bool {
+  every side: List<Name> {
+    if splits_no_chain(side, chains) {
+      every a in names {
+        every b in names { side.has(a) == side.has(b) }
       }
     }
+  }
 }
 
 spec fn is_bundle(names: [Name], number: Int, ms: Int, suite: Suite) -> Bool {

@@ -52,6 +52,9 @@ def check(title, suite, workers):
     assert len(plan["shards"]) == workers
     assert plan["predicted_ms"] == max(shard["predicted_ms"] for shard in plan["shards"])
 
+    busy = min(workers, len(bundles_of(suite)))
+    assert [bool(shard["tests"]) for shard in plan["shards"]] == [True] * busy + [False] * (workers - busy)
+
     setup_ms = {fixture["name"]: fixture["setup_ms"] for fixture in suite["fixtures"]}
     needs = {test["name"]: test["fixtures"] for test in suite["tests"]}
     new_tests = {test["name"] for test in suite["tests"] if not test["timings_ms"]}
@@ -93,6 +96,12 @@ usual["chains"] = [[test["name"] for test in usual["tests"]]]
 check("one chain of 100,000 tests", usual, 4)
 check("tests that need hundreds of fixtures", make_suite(100, 2000, 1000), 8)
 check("the most workers, and 50,000 fixtures", make_suite(1000, 50_000, 2), 1_000_000)
+
+lopsided = make_suite(20_000, 5, 0)
+for n, test in enumerate(lopsided["tests"]):
+    test["fixtures"] = [f"fixture {n % 5}"]
+lopsided["tests"].append({"name": "long", "timings_ms": [30_000_000], "fixtures": []})
+check("one long test, and 20,000 that would fit on a few of the workers", lopsided, 500)
 
 for title, shape in [
     ("no fixtures", (20, 50, 0, 1)),
