@@ -1,9 +1,7 @@
 # Notes
 
 ## Open questions about the spec
-- **May a worker be idle while another has many tests?** It may, if that's no slower, which saves
-  setting up fixtures again. But `--shard` then prints nothing, and a runner that's given no names
-  may run every test. The alternative is to give each worker a test whenever there are enough.
+None.
 
 ## Rules that must always hold
 1. Every test of mine runs exactly once, even a new one with no timings.
@@ -21,6 +19,8 @@
      that need it, each test counted once, and the guess is the largest of those medians.
    - A fixture that no timed test needs is passed over. If none is left, the guess is the median
      predicted time of all timed tests, or 1,000 ms if no test is timed.
+10. No worker is idle while another has tests that could be parted without breaking a chain, and my
+    build is no slower for that.
 
 ## Other rules
 - A name can't be empty, or contain an ASCII control character or one of the line breaks U+0085,
@@ -37,5 +37,6 @@
   may be from several chains that share a test.
 - If the chains go in several circles, the refusal names one of them.
 - A chain of one test, or of none, changes nothing.
-- Shards are listed slowest first. Within one, tests go by name, except that chained tests run as a
-  block, where the first of their names would be.
+- A worker that would save no time takes about half the tests of the slowest shard that can be parted.
+- Shards are listed slowest first, so idle ones come last. Within one, tests go by name, except that
+  chained tests run as a block, where the first of their names would be.

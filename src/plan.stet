@@ -1,5 +1,6 @@
 // Turns the search's choices into shards. The search only says which shard each bundle is on, so a
-// mistake there can make a plan slow, but can't lose a test, break a chain or miscount a time.
+// mistake there can make a plan slow, but can't lose a test, break a chain, miscount a time or
+// leave a worker idle.
 part rules, proofs/plan
 
 import ./chains { splits_no_chain }
@@ -167,7 +168,10 @@ fn Plan.new(suite: Suite, workers: Workers) -> Plan {
     for bundle in hand.bundles { shard_of[bundle] = shard }
   }
 
-  shards = share_out(suite.tests, shard_of, workers).map(tests => Shard(tests, suite.fixtures))
+  var shards = share_out(suite.tests, shard_of, workers).map(tests => Shard(tests, suite.fixtures))
+  fill_idle(edit shards, suite.fixtures)
+  shards.sort_by(shard => -shard.predicted_ms)
+
   predicted_ms = shards.map(shard => shard.predicted_ms).max() else 0
   Plan { shards, predicted_ms, bottleneck: find_bottleneck(suite, work, predicted_ms) }
 }
@@ -221,6 +225,35 @@ fn share_out(tests: [Test], shard_of: [Size], workers: Workers) -> List<List<Tes
   }
 
   shares
+}
+
+// The search leaves a worker idle if using it would save no time. Each such worker takes about half
+// of the slowest shard that can be parted.
+fn fill_idle(edit shards: List<Shard>, fixtures: [Fixture]) {
+  // Scanning these is many times faster than looking inside each shard again.
+  var partable_ms = shards.map(shard => shard.partable_ms())
+  for idle in 0..shards.size {
+    if not shards[idle].tests.is_empty() { continue }
+
+    slowest = partable_ms.find_max_by(ms => ms) else never
+    if partable_ms[slowest] == 0 { return }
+
+    (shards[slowest], shards[idle]) = shards[slowest].halves(fixtures)
+    partable_ms[slowest] = shards[slowest].partable_ms()
+    partable_ms[idle] = shards[idle].partable_ms()
+  }
+}
+
+// Its time, or 0 unless it has more than one bundle. Its tests are in the order of their bundles.
+fn Shard.partable_ms(self) -> Int {
+  if @tests.first()?.place.bundle == @tests.last()?.place.bundle { 0 } else { @predicted_ms }
+}
+
+// Cuts before the middle test's bundle, or after it if it's the first.
+fn Shard.halves(self, all_fixtures: [Fixture]) -> (Shard, Shard) {
+  bundle = max(@tests[@tests.size / 2].place.bundle, @tests[0].place.bundle + 1)
+  cut = @tests.find_where(test => test.place.bundle >= bundle) else never
+  (Shard(@tests[..cut], all_fixtures), Shard(@tests[cut..], all_fixtures))
 }
 
 fn Shard.new(take tests: List<Test>, all_fixtures: [Fixture]) -> Shard {

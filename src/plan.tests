@@ -164,6 +164,18 @@ test "as many workers get tests as there are tests or chains for, and idle ones 
   expect shards.map(shard => -shard.predicted_ms).is_sorted()
 }
 
+test "an idle worker takes half of the slowest shard that can be parted" {
+  var tests = List.filled_by(100, at => input.Test {
+    name: "{at}",
+    timings_ms: [100],
+    fixtures: ["database"],
+  })
+
+  tests.push(input.Test { name: "long", timings_ms: [60_000] })
+  given = Input { fixtures: [Fixture { name: "database", setup_ms: 8000 }], tests }
+  expect plan_for(given, 5).shards.map(shard => shard.tests.size) == [1, 25, 25, 25, 25]
+}
+
 fn expect_fastest(given: Input, workers: Size) {
   plan_ms = plan_for(given, workers).predicted_ms
   expect can_finish_within(plan_ms, given, workers)

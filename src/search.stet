@@ -8,12 +8,11 @@ import ./workload { Hand, Workload }
 const effort_per_bundle = 4000
 const max_effort = 4_000_000
 
-// Returns at most one hand for each worker, slowest first. None of them is empty.
+// Returns at most one hand for each worker. Some may be empty, if that's no slower.
 pub fn best_hands(work: Workload, workers: Size) -> List<Hand> {
   require workers >= 1
 
-  hands = if workers >= work.bundles.size { one_each(work) } else { share(work, workers) }
-  hands.filter(hand => not hand.bundles.is_empty()).sorted_by(hand => -hand.ms)
+  if workers >= work.bundles.size { one_each(work) } else { share(work, workers) }
 }
 
 // With a worker for each bundle, nothing beats running each by itself.
