@@ -32,3 +32,23 @@ expect_text err 'no such file or folder'
 
 expect_exit 0 "$PROGRAM" --help
 expect_text out usage
+
+# README.md's line for running a shard. This runner brackets each name, and prints [] if it has none.
+line=$(grep '^    out/shard-plan .* run-tests$' "$(dirname "$0")/../README.md")
+mkdir -p readme/out
+cd readme
+ln -s "$PROGRAM" out/shard-plan
+printf '%s\n' '#!/bin/sh' 'printf "[%s]" "$@"' > run-tests
+chmod +x run-tests
+run_shard() { K=$1 PATH="$PWD:$PATH" sh -c "$line"; }
+
+cat > suite.json <<'END'
+{"tests": [{"name": " a  b "}, {"name": "it's \"*\" \\ $K"}], "chains": [["it's \"*\" \\ $K", " a  b "]]}
+END
+ran=$(run_shard 1)
+[ "$ran" = "[it's \"*\" \\ \$K][ a  b ]" ] || { echo "shard 1 ran $ran"; exit 1; }
+ran=$(run_shard 4)
+[ -z "$ran" ] || { echo "an idle shard ran $ran"; exit 1; }
+
+echo '{"tests": [' > suite.json
+if run_shard 1 2> err; then echo "a refused suite passed"; exit 1; fi
