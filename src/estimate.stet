@@ -19,14 +19,40 @@ pub fn predict(tests: [Test]) -> List<Milliseconds> {
 }
 
 // This is none for a new test. If tests could be free, any number could pile up on one shard.
-fn timed_ms(test: Test) -> Milliseconds? { max(try median(test.timings_ms), 1) }
+fn timed_ms(test: Test) -> Milliseconds? {
+  claim (result is none) == test.timings_ms.is_empty()
+  claim if result is some(ms) { ms == expected_timed_ms(test) }
+
+  max(try median(test.timings_ms), 1)
+}
 
 // For each fixture that a timed test needs, the median time of the timed tests that need it.
 fn medians_by_fixture(tests: [Test]) -> Map<Name, Milliseconds> {
+  claim every name: Name { result.has(name) == (times_with(name, tests).size > 0) }
+  claim every name, ms in result { ms == middle(times_with(name, tests)) }
+
   var times = Map<Name, List<Milliseconds>>()
-  for test in tests {
+  for done, test in tests {
+    invariant every name: Name {
+      times.has(name) == (times_with(name, tests[..done]).size > 0)
+    }
+
+    invariant every name, its_times in times { its_times == times_with(name, tests[..done]) }
+
+    proof one_more_test(tests, done)
     ms = timed_ms(test) else continue
-    for name in Set.of(test.fixtures) { times.get_or_insert(name, []).push(ms) }
+    needed = Set.of(test.fixtures).keys()
+    for at, fixture in needed {
+      invariant every name: Name {
+        times.has(name) == (needed[..at].has(name) or times_with(name, tests[..done]).size > 0)
+      }
+
+      invariant every name, its_times in times {
+        its_times == times_with(name, tests[..if needed[..at].has(name) { done + 1 } else { done }])
+      }
+
+      times.get_or_insert(fixture, []).push(ms)
+    }
   }
 
   var medians = Map<Name, Milliseconds>()
@@ -65,9 +91,28 @@ spec fn expected_timed_ms(test: Test) -> Int {
 }
 
 spec fn expected_new_ms(test: Test, all_tests: [Test]) -> Int {
-  known = test.fixtures.filter(name => times_with(name, all_tests).size > 0)
-  if known.map(name => middle(times_with(name, all_tests))).max() is some(ms) { return ms }
+  claim result >= 1
+
+  if largest_median(test.fixtures, all_tests) > 0 {
+    return largest_median(test.fixtures, all_tests)
+  }
+
   if known_times(all_tests).size > 0 { middle(known_times(all_tests)) } else { 1000 }
+}
+
+// This is 0 if no timed test needs any of these fixtures.
+spec fn largest_median(fixtures: [Name], tests: [Test]) -> Int {
+  claim result >= 0, every name in fixtures { fixture_median(name, tests) <= result }
+  claim result == 0 or any name in fixtures { fixture_median(name, tests) == result }
+
+  last = fixtures.last() else return 0
+  max(largest_median(fixtures[..fixtures.size - 1], tests), fixture_median(last, tests))
+}
+
+spec fn fixture_median(fixture: Name, tests: [Test]) -> Int {
+  claim result >= 0, (result > 0) == (times_with(fixture, tests).size > 0)
+
+  if times_with(fixture, tests).size > 0 { middle(times_with(fixture, tests)) } else { 0 }
 }
 
 spec fn times_with(fixture: Name, tests: [Test]) -> [Int] {
@@ -76,6 +121,8 @@ spec fn times_with(fixture: Name, tests: [Test]) -> [Int] {
 
 // The predicted times of those that are timed.
 spec fn known_times(tests: [Test]) -> [Int] {
+  claim result.all(ms => ms >= 1)
+
   tests.filter(test => test.timings_ms.size > 0).map(test => expected_timed_ms(test))
 }
 
@@ -91,12 +138,13 @@ spec fn middle(times: [Int]) -> Int {
   (ranked(times, half - 1) + ranked(times, half)).ceil_div(2)
 }
 
+// Some time has each rank below the size, so `middle` never gets the 1.
 spec fn ranked(times: [Int], rank: Int) -> Int {
   opaque
 
-  claim result == 0 or times.has(result)
+  claim result == 1 or times.has(result)
 
-  if times.find_where(ms => has_rank(ms, rank, times)) is some(at) { times[at] } else { 0 }
+  if times.find_where(ms => has_rank(ms, rank, times)) is some(at) { times[at] } else { 1 }
 }
 
 // The shortest time has rank 0. Times that tie share their ranks.

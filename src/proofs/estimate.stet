@@ -45,9 +45,28 @@ proof fn order_keeps_middle(a: [Int], b: [Int]) {
   order_keeps_rank(a, b, a.size / 2)
 }
 
+proof fn one_more_test(tests: [Test], done: Int) {
+  require 0 <= done < tests.size
+  claim every name: Name {
+    times_with(name, tests[..done + 1])
+      == if tests[done].timings_ms.size > 0 and tests[done].fixtures.has(name) {
+        times_with(name, tests[..done]) + [expected_timed_ms(tests[done])]
+      } else {
+        times_with(name, tests[..done])
+      }
+  }
+}
+
+// Each test of `b` has the timings and fixtures of a's, in any order.
+spec fn are_alike(a: [Test], b: [Test]) -> Bool {
+  a.size == b.size and every at in 0..a.size {
+    is_permutation(a[at].timings_ms, b[at].timings_ms)
+      and is_permutation(a[at].fixtures, b[at].fixtures)
+  }
+}
+
 proof fn same_known_times(a: [Test], b: [Test]) {
-  require a.size == b.size,
-    every at in 0..a.size { is_permutation(a[at].timings_ms, b[at].timings_ms) }
+  require are_alike(a, b)
   claim known_times(a) == known_times(b)
 
   if a.size > 0 {
@@ -56,15 +75,56 @@ proof fn same_known_times(a: [Test], b: [Test]) {
   }
 }
 
+proof fn same_times_with(name: Name, a: [Test], b: [Test]) {
+  require are_alike(a, b)
+  claim times_with(name, a) == times_with(name, b)
+
+  if a.size > 0 {
+    same_times_with(name, a[..a.size - 1], b[..a.size - 1])
+    order_keeps_middle(a[a.size - 1].timings_ms, b[a.size - 1].timings_ms)
+    one_more_test(a, a.size - 1)
+    one_more_test(b, a.size - 1)
+  }
+}
+
+proof fn order_keeps_fixture_median(name: Name, a: [Test], b: [Test]) {
+  require is_permutation(a, b)
+  claim fixture_median(name, a) == fixture_median(name, b)
+
+  permutation_filter(a, b, test => test.fixtures.has(name))
+  order_keeps_middle(times_with(name, a), times_with(name, b))
+}
+
+proof fn same_estimate(a: Test, a_tests: [Test], b: Test, b_tests: [Test]) {
+  require is_permutation(a.timings_ms, b.timings_ms), is_permutation(a.fixtures, b.fixtures)
+  require is_permutation(known_times(a_tests), known_times(b_tests))
+  require every name: Name {
+    fixture_median(name, a_tests) == fixture_median(name, b_tests)
+  }
+
+  claim expected_ms(a, a_tests) == expected_ms(b, b_tests)
+
+  order_keeps_middle(a.timings_ms, b.timings_ms)
+  order_keeps_middle(known_times(a_tests), known_times(b_tests))
+  prove largest_median(a.fixtures, a_tests) == largest_median(b.fixtures, b_tests)
+}
+
 pub proof fn normalizing_keeps_estimates(given: [Test], tidied: [Test], normalized: [Test]) {
   require is_permutation(normalized, tidied), tidied.size == given.size
   require every at in 0..given.size { is_permutation(given[at].timings_ms, tidied[at].timings_ms) }
+  require every at in 0..given.size { is_permutation(given[at].fixtures, tidied[at].fixtures) }
   claim every at in 0..given.size {
     expected_ms(tidied[at], normalized) == expected_ms(given[at], given)
   } by {
-    order_keeps_middle(given[at].timings_ms, tidied[at].timings_ms)
+    same_estimate(given[at], given, tidied[at], normalized)
   }
 
   same_known_times(given, tidied)
-  order_keeps_middle(known_times(normalized), known_times(given))
+  prove is_permutation(known_times(given), known_times(normalized))
+  prove every name: Name {
+    fixture_median(name, given) == fixture_median(name, normalized)
+  } by {
+    same_times_with(name, given, tidied)
+    order_keeps_fixture_median(name, normalized, tidied)
+  }
 }
