@@ -82,6 +82,7 @@ pub fn plan_for(given: Input, workers: Workers) -> Plan {
   }
 
   claim if succeeds { is_slowest(result.predicted_ms, result.shards) }
+  claim if succeeds { is_slowest_first(result.shards) }
 
   claim if succeeds and result.bottleneck is some(names) {
     is_bottleneck(names, result.predicted_ms, given)
@@ -109,6 +110,14 @@ pub fn plan_for(given: Input, workers: Workers) -> Plan {
   } by {
     shard_has_no_repeats(planned.shards, at)
     time_is_as_given(shard.tests, given)
+  }
+
+  prove every shard in planned.shards {
+    if is_one_bundle(shard.tests) {
+      cannot_be_parted(shard.tests.map(test => test.name), given.chains)
+    }
+  } by {
+    bundle_cannot_be_parted(shard.tests, suite, given.chains)
   }
 
   prove every number: Size {
@@ -151,7 +160,9 @@ fn Plan.new(suite: Suite, workers: Workers) -> Plan {
     times_run(result.shards, name) == suite.tests.count(test => test.name == name)
   }
 
-  claim keeps_places(result.shards)
+  claim keeps_places(result.shards),
+    wastes_no_worker(result.shards),
+    is_slowest_first(result.shards)
   claim every shard in result.shards {
     every test in shard.tests { suite.tests.has(test) }
   }
@@ -169,8 +180,11 @@ fn Plan.new(suite: Suite, workers: Workers) -> Plan {
   }
 
   var shards = share_out(suite.tests, shard_of, workers).map(tests => Shard(tests, suite.fixtures))
-  fill_idle(edit shards, suite.fixtures)
+  fill_idle(edit shards, suite)
+  spec unsorted = shards
   shards.sort_by(shard => -shard.predicted_ms)
+  proof order_keeps_division(unsorted, shards, suite)
+  proof division_keeps_places(shards, suite)
 
   predicted_ms = shards.map(shard => shard.predicted_ms).max() else 0
   Plan { shards, predicted_ms, bottleneck: find_bottleneck(suite, work, predicted_ms) }
@@ -201,10 +215,10 @@ fn share_out(tests: [Test], shard_of: [Size], workers: Workers) -> List<List<Tes
     every test in share { tests.has(test) and shard_of.get(test.place.bundle) == shard }
   }
 
-  claim every share in result { is_in_turn(share) }
+  claim every share in result { is_in_order(share) }
 
   ordered = tests.sorted_by(test => (test.place.bundle, test.place.turn))
-  prove is_in_turn(ordered)
+  prove is_in_order(ordered)
   var shares = List.filled(workers, List<Test>())
   for at, test in ordered {
     invariant shares.size == workers
@@ -219,7 +233,7 @@ fn share_out(tests: [Test], shard_of: [Size], workers: Workers) -> List<List<Tes
       }
     }
 
-    invariant every share in shares { is_in_turn(share) }
+    invariant every share in shares { is_in_order(share) }
 
     shares[shard_of[test.place.bundle]].push(test)
   }
@@ -229,16 +243,42 @@ fn share_out(tests: [Test], shard_of: [Size], workers: Workers) -> List<List<Tes
 
 // The search leaves a worker idle if using it would save no time. Each such worker takes about half
 // of the slowest shard that can be parted.
-fn fill_idle(edit shards: List<Shard>, fixtures: [Fixture]) {
+fn fill_idle(edit shards: List<Shard>, suite: Suite) {
+  proved require divides(shards, suite)
+  claim shards.size == old shards.size, divides(shards, suite), wastes_no_worker(shards)
+
+  // The build is no slower for this.
+  claim every ms: Int {
+    if ends_within(ms, old shards) { ends_within(ms, shards) }
+  }
+
   // Scanning these is many times faster than looking inside each shard again.
   var partable_ms = shards.map(shard => shard.partable_ms())
   for idle in 0..shards.size {
+    invariant shards.size == old shards.size and partable_ms.size == shards.size
+    invariant divides(shards, suite)
+    invariant every at, shard in shards { partable_ms[at] == shard.partable_ms() }
+    invariant every at in 0..idle { shards[at].tests.size > 0 }
+    invariant every ms: Int {
+      if ends_within(ms, old shards) { ends_within(ms, shards) }
+    }
+
     if not shards[idle].tests.is_empty() { continue }
 
     slowest = partable_ms.find_max_by(ms => ms) else never
-    if partable_ms[slowest] == 0 { return }
+    if partable_ms[slowest] == 0 {
+      prove every at, shard in shards { is_one_bundle(shard.tests) } by {
+        prove partable_ms[at] <= 0
+        only_one_bundle_is_unpartable(shard, suite)
+      }
 
-    (shards[slowest], shards[idle]) = shards[slowest].halves(fixtures)
+      return
+    }
+
+    (first, second) = shards[slowest].halves(suite)
+    spec before = shards
+    (shards[slowest], shards[idle]) = (first, second)
+    proof halving_keeps_division(before, shards, slowest, idle, suite)
     partable_ms[slowest] = shards[slowest].partable_ms()
     partable_ms[idle] = shards[idle].partable_ms()
   }
@@ -250,10 +290,16 @@ fn Shard.partable_ms(self) -> Int {
 }
 
 // Cuts before the middle test's bundle, or after it if it's the first.
-fn Shard.halves(self, all_fixtures: [Fixture]) -> (Shard, Shard) {
+fn Shard.halves(self, suite: Suite) -> (Shard, Shard) {
+  proved require is_sound(self, suite), @partable_ms() != 0
+  claim are_halves(result.0, result.1, self, suite)
+  claim result.0.tests.size > 0, result.1.tests.size > 0
+  claim result.0.predicted_ms <= @predicted_ms, result.1.predicted_ms <= @predicted_ms
+
   bundle = max(@tests[@tests.size / 2].place.bundle, @tests[0].place.bundle + 1)
   cut = @tests.find_where(test => test.place.bundle >= bundle) else never
-  (Shard(@tests[..cut], all_fixtures), Shard(@tests[cut..], all_fixtures))
+  proof parts_take_no_longer(@tests, cut, suite.fixtures)
+  (Shard(@tests[..cut], suite.fixtures), Shard(@tests[cut..], suite.fixtures))
 }
 
 fn Shard.new(take tests: List<Test>, all_fixtures: [Fixture]) -> Shard {

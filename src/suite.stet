@@ -15,6 +15,7 @@ pub data Test {
 pub type Suite { pub readonly fixtures: List<Fixture>, pub readonly tests: List<Test> }
   claim @tests.all_distinct(test => test.name)
   claim @fixtures.all_distinct(fixture => fixture.name)
+  claim every test in @tests { test.ms >= 1 }
 
 pub type Problem =
   | repeated_test(Name)

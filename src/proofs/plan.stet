@@ -77,3 +77,57 @@ proof fn some_shard_has_the_bottleneck(names: [Name], ms: Int, shards: [Shard], 
   prove splits_no_chain(side, given.chains)
   more_tests_take_longer(names, side, given)
 }
+
+proof fn bundle_cannot_be_parted(tests: [Test], suite: Suite, chains: [Chain]) {
+  require is_one_bundle(tests), bundles_only_chains(suite.tests, chains)
+  require every test in tests { suite.tests.has(test) }
+  claim cannot_be_parted(tests.map(test => test.name), chains)
+}
+
+proof fn only_one_bundle_is_unpartable(shard: Shard, suite: Suite) {
+  require is_sound(shard, suite), shard.partable_ms() <= 0
+  claim is_one_bundle(shard.tests)
+
+  prove every test in shard.tests { test.ms >= 1 }
+  prove shard.predicted_ms >= shard.tests.size
+}
+
+proof fn parts_take_no_longer(tests: [Test], cut: Int, fixtures: [Fixture]) {
+  require 0 <= cut <= tests.size
+  claim true_ms(tests[..cut], fixtures) <= true_ms(tests, fixtures)
+  claim true_ms(tests[cut..], fixtures) <= true_ms(tests, fixtures)
+}
+
+proof fn halving_keeps_division(
+  before: [Shard],
+  after: [Shard],
+  whole: Int,
+  idle: Int,
+  suite: Suite,
+) {
+  require 0 <= whole < before.size,
+    0 <= idle < before.size,
+    whole != idle,
+    after.size == before.size
+  require divides(before, suite), before[idle].tests.size == 0
+  require are_halves(after[whole], after[idle], before[whole], suite)
+  require identical(after, before.with_item_at(whole, after[whole]).with_item_at(idle, after[idle]))
+  claim divides(after, suite)
+
+  prove every name: Name { times_run(after, name) == times_run(before, name) }
+  prove every test in after[whole].tests { before[whole].tests.has(test) }
+  prove every test in after[idle].tests { before[whole].tests.has(test) }
+  prove keeps_bundles(after)
+}
+
+proof fn order_keeps_division(a: [Shard], b: [Shard], suite: Suite) {
+  require is_permutation(a, b), divides(a, suite)
+  claim divides(b, suite)
+
+  permutation_all_pairs(a, b, (one, other) => share_no_bundle(one, other))
+}
+
+proof fn division_keeps_places(shards: [Shard], suite: Suite) {
+  require divides(shards, suite)
+  claim keeps_places(shards)
+}
