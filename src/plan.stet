@@ -255,13 +255,9 @@ fn fill_idle(edit shards: List<Shard>, suite: Suite) {
   // Scanning these is many times faster than looking inside each shard again.
   var partable_ms = shards.map(shard => shard.partable_ms())
   for idle in 0..shards.size {
-    invariant shards.size == old shards.size and partable_ms.size == shards.size
     invariant divides(shards, suite)
     invariant every at, shard in shards { partable_ms[at] == shard.partable_ms() }
     invariant every at in 0..idle { shards[at].tests.size > 0 }
-    invariant every ms: Int {
-      if ends_within(ms, old shards) { ends_within(ms, shards) }
-    }
 
     if not shards[idle].tests.is_empty() { continue }
 

@@ -91,7 +91,6 @@ proof fn order_keeps_fixture_median(name: Name, a: [Test], b: [Test]) {
   require is_permutation(a, b)
   claim fixture_median(name, a) == fixture_median(name, b)
 
-  permutation_filter(a, b, test => test.fixtures.has(name))
   order_keeps_middle(times_with(name, a), times_with(name, b))
 }
 
@@ -105,8 +104,6 @@ proof fn same_estimate(a: Test, a_tests: [Test], b: Test, b_tests: [Test]) {
   claim expected_ms(a, a_tests) == expected_ms(b, b_tests)
 
   order_keeps_middle(a.timings_ms, b.timings_ms)
-  order_keeps_middle(known_times(a_tests), known_times(b_tests))
-  prove largest_median(a.fixtures, a_tests) == largest_median(b.fixtures, b_tests)
 }
 
 pub proof fn normalizing_keeps_estimates(given: [Test], tidied: [Test], normalized: [Test]) {
@@ -120,7 +117,6 @@ pub proof fn normalizing_keeps_estimates(given: [Test], tidied: [Test], normaliz
   }
 
   same_known_times(given, tidied)
-  prove is_permutation(known_times(given), known_times(normalized))
   prove every name: Name {
     fixture_median(name, given) == fixture_median(name, normalized)
   } by {

@@ -47,7 +47,6 @@ proof fn bundle_is_bottleneck(names: [Name], number: Int, ms: Int, suite: Suite,
 
   spec tests = tests_of(number, suite.tests)
   time_is_as_given(tests, given)
-  prove every name: Name { names.has(name) == tests.map(test => test.name).has(name) }
   more_tests_take_longer(names, tests.map(test => test.name), given)
   more_tests_take_longer(tests.map(test => test.name), names, given)
 }
@@ -87,9 +86,6 @@ proof fn bundle_cannot_be_parted(tests: [Test], suite: Suite, chains: [Chain]) {
 proof fn only_one_bundle_is_unpartable(shard: Shard, suite: Suite) {
   require is_sound(shard, suite), shard.partable_ms() <= 0
   claim is_one_bundle(shard.tests)
-
-  prove every test in shard.tests { test.ms >= 1 }
-  prove shard.predicted_ms >= shard.tests.size
 }
 
 proof fn parts_take_no_longer(tests: [Test], cut: Int, fixtures: [Fixture]) {
@@ -114,17 +110,12 @@ proof fn halving_keeps_division(
   require identical(after, before.with_item_at(whole, after[whole]).with_item_at(idle, after[idle]))
   claim divides(after, suite)
 
-  prove every name: Name { times_run(after, name) == times_run(before, name) }
-  prove every test in after[whole].tests { before[whole].tests.has(test) }
-  prove every test in after[idle].tests { before[whole].tests.has(test) }
   prove keeps_bundles(after)
 }
 
 proof fn order_keeps_division(a: [Shard], b: [Shard], suite: Suite) {
   require is_permutation(a, b), divides(a, suite)
   claim divides(b, suite)
-
-  permutation_all_pairs(a, b, (one, other) => share_no_bundle(one, other))
 }
 
 proof fn division_keeps_places(shards: [Shard], suite: Suite) {
