@@ -21,6 +21,9 @@ None.
      predicted time of all timed tests, or 1,000 ms if no test is timed.
 10. No worker is idle while another has tests that could be parted without breaking a chain, and my
     build is no slower for that.
+11. Reports only supply timings. I get exactly the plan and advice that I'd get by typing those timings
+    into my suite, so a report never adds or drops a test.
+12. Giving the same reports in another order, from other paths or more than once never changes the plan.
 
 ## Other rules
 - A name can't be empty, or contain an ASCII control character or one of the line breaks U+0085,
@@ -40,3 +43,14 @@ None.
 - A worker that would save no time takes about half the tests of the slowest shard that can be parted.
 - Shards are listed slowest first, so idle ones come last. Within one, tests go by name, except that
   chained tests run as a block, where the first of their names would be.
+- A case's time is rounded before it's added up, or compared with the limit of 2^53 - 1 ms.
+- A sum is only refused if it would be a timing, so not for unmatched cases or for a test that failed
+  in that report. A single time that's too long is refused on any case.
+- A case that's both skipped and failed counts as failed. Only its direct children say which it is.
+- An element or attribute with a prefix, such as `x:failure`, is ignored. A default namespace changes
+  nothing. A prefix that isn't declared is refused.
+- A report's byte-order mark, declared encoding and DOCTYPE are passed over, so a report that uses an
+  entity of its own is refused.
+- Inside a folder of reports, links to folders aren't followed, and pipes and devices are passed over.
+  A link named `.xml` that's broken, or leads out of the folder, is a path that can't be read.
+- The line that counts the reports has plain numbers, with no commas.
