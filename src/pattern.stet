@@ -1,0 +1,43 @@
+// The pattern that makes a test's name from the attributes of a report's case.
+import xml
+
+// A pattern as the user writes it.
+pub type Source = Text
+  where parse(it) is not none, "must have \{classname}, \{name} or \{file}, and no other brace"
+
+pub const usual: Source = `{classname}.{name}`
+
+type Piece = literal(Text) | attribute(Text)
+pub type Pattern { pieces: List<Piece> }
+
+pub fn Pattern.new(source: Source) -> Pattern { parse(source) else panic("a Source is a pattern") }
+
+fn parse(source: Str) -> Pattern? {
+  var pieces = List<Piece>(), rest = source
+  loop {
+    (literal, opened) = rest.cut('{')
+    if literal.has('}') { return none }
+    pieces.push(:literal(literal))
+
+    inside = opened else break
+    (attribute, closed) = inside.cut('}')
+    if not (attribute is "classname" | "name" | "file") { return none }
+    pieces.push(:attribute(attribute))
+    rest = try closed
+  }
+
+  if pieces.any(piece => piece is :attribute(_)) { Pattern { pieces } } else { none }
+}
+
+// `case` is at a start tag. This is none if it lacks an attribute that the pattern uses.
+pub fn Pattern.name_of(self, case: xml.Reader) -> Text? {
+  var name = ""
+  for piece in @pieces {
+    match piece {
+      :literal(text) => name.add(text)
+      :attribute(attribute) => name.add(try case.attribute(attribute))
+    }
+  }
+
+  name
+}
