@@ -1,13 +1,16 @@
-// shard-plan --workers N [--shard K | --json] [FILE]
+// shard-plan --workers N [--shard K | --json] [--reports PATH]... [--report-name PATTERN] [FILE]
 import cli
 import io
 import json
 import system
 import ./advice
 import ./chains
-import ./input
+import ./history { History, Report }
+import ./input { Input }
+import ./pattern { Pattern }
 import ./plan
 import ./report
+import ./report_files
 import ./suite
 import ./validity
 
@@ -17,40 +20,64 @@ type Workers = Int where 1 <= it <= 1_000_000
 // Divides a test suite among parallel workers. The suite is JSON, in FILE or on standard input.
 data Options {
   file: cli.FileOrDash?,
-  workers: Workers,  // how many workers will run the suite
-  shard: Workers?,   // print only the names of shard K's tests, one to a line
-  json: Bool,        // print the plan as JSON
+  workers: Workers,              // how many workers will run the suite
+  shard: Workers?,               // print only the names of shard K's tests, one to a line
+  json: Bool,                    // print the plan as JSON
+  reports: List<cli.File>,       // take timings from a JUnit XML report, or a folder of them
+  report_name: pattern.Source?,  // a case's test name (default: {classname}.{name})
 }
   where (shard else 1) <= workers, "--shard is more than --workers",
-    shard is none or not json, "--shard and --json can't be used together"
+    shard is none or not json, "--shard and --json can't be used together",
+    report_name is none or not reports.is_empty(), "--report-name needs --reports"
 
 Options is cli.Cli {
-  file as "FILE", workers as "-w --workers N", shard as "--shard K"
+  file as "FILE",
+  workers as "-w --workers N",
+  shard as "--shard K",
+  reports as "--reports PATH",
+  report_name as "--report-name PATTERN"
 }
 
-const invalid_suite = 1
+const invalid_input = 1
 const unreadable_input = 2
 const lost_output = 3
 
-fn output_for(source: [u8], options: Options) -> Text {
-  // Input is only refused if it isn't a valid suite.
-  claim succeeds == (input.parse(source) returns given and validity.is_valid(given))
+// The suite to plan, and the reports' part in it.
+data Loaded { given: Input, past: History }
+
+// `summary` is for standard error, if reports were asked for.
+data Output { text: Text, summary: Text }
+
+fn load(source: [u8], reports: [Report], options: Options) -> Loaded {
+  typed = input.parse(source)
+  past = History(reports, Pattern(options.report_name else pattern.usual), typed)
+  Loaded { given: history.with_timings(typed, past.timings), past }
+}
+
+fn output_for(source: [u8], reports: [Report], options: Options) -> Output {
+  // Input that loads is only refused if it isn't a valid suite.
+  claim succeeds
+    == (load(source, reports, options) returns loaded and validity.is_valid(loaded.given))
 
   // Each worker's list, and the JSON, come from the one plan that the suite has.
   claim if succeeds {
-    input.parse(source) returns given
-      and plan.plan_for(given, options.workers) returns planned
+    load(source, reports, options) returns loaded
+      and plan.plan_for(loaded.given, options.workers) returns planned
       and if options.shard is some(number) {
-        report.lists_tests(result, planned.shards[number - 1])
+        report.lists_tests(result.text, planned.shards[number - 1])
       } else if options.json {
-        advice.advise(given, planned) returns advised
-          and report.is_json_of(result, planned, advised)
+        advice.advise(loaded.given, planned) returns advised
+          and report.is_json_of(result.text, planned, advised)
       } else {
         true
       }
   }
 
-  given = input.parse(source)
+  loaded = load(source, reports, options)
+  Output { text: plan_text(loaded.given, options), summary: loaded.past.summary(loaded.given) }
+}
+
+fn plan_text(given: Input, options: Options) -> Text {
   planned = plan.plan_for(given, options.workers)
   if options.shard is some(number) { return report.test_names(planned.shards[number - 1]) }
 
@@ -64,9 +91,10 @@ fn report_error(exit_code: u8, message: Str) -> u8 {
 }
 
 fn main() -> u8 {
-  claim before output_for(source, options) {
+  claim before output_for(source, reports, options) {
     (any cli.read<Options>(_, _, _, _, _) returned asked { identical(asked, options) })
-      and any io.Reader.read_all(_, _) returned contents { contents == source }
+      and (any io.Reader.read_all(_, _) returned contents { contents == source })
+      and any report_files.read(_) returned found { identical(found, reports) }
   }
 
   // Once the command line is accepted, exiting with 0 means that the whole output was written.
@@ -75,7 +103,7 @@ fn main() -> u8 {
   }
 
   claim if result == 0 {
-    every output_for(_, _) returned output { io.printed() == output.bytes }
+    every output_for(_, _, _) returned output { io.printed() == output.text.bytes }
   }
 
   options = cli.read<Options>("shard-plan") catch e { return cli.report(e) }
@@ -83,17 +111,24 @@ fn main() -> u8 {
     return report_error(unreadable_input, "{e}")
   }
 
-  output = output_for(source, options) catch e {
-    return report_error(invalid_suite, match e {
+  reports = report_files.read(options.reports) catch e {
+    return report_error(unreadable_input, "{e}")
+  }
+
+  output = output_for(source, reports, options) catch e {
+    return report_error(invalid_input, match e {
       json.Error(error) => "{error}"
+      history.Problem(problem) => problem.message()
       suite.Problem(problem) => problem.message()
       chains.Problem(problem) => problem.message()
     })
   }
 
-  io.with_stdout(add => add(output)) catch e {
+  io.with_stdout(add => add(output.text)) catch e {
     return report_error(lost_output, "the output is incomplete: {e}")
   }
+
+  if not options.reports.is_empty() { io.print_error("shard-plan: {output.summary}") }
 
   0
 }

@@ -1,6 +1,6 @@
 // These tests run the real main on a simulated machine.
 import json { Json }
-import server/scenarios { CommandResult, run_command, start_command }
+import server/scenarios { CommandResult, run_command, start_command, write_file }
 import ./input { Fixture, Input, Name }
 import ./samples { HandCount }
 import ./suites { SampleInput, model_fixtures, model_shard_ms, model_test_ms, seeded, shuffled }
@@ -373,9 +373,16 @@ test "a damaged suite is planned or refused, with no panic" (position: u16, new_
   var source = copy shop
   at = Int(position) % source.size
   if new_byte is some(byte) { source[at] = byte } else { source.truncate(at) }
-  _ = output_for(source, Options { file: none, workers: 2, shard: none, json: false }) catch _ {
-    ""
+  options = Options {
+    file: none,
+    workers: 2,
+    shard: none,
+    json: false,
+    reports: [],
+    report_name: none,
   }
+
+  _ = output_for(source, [], options) catch _ { return }
 }
 
 test "a reader that goes away ends the tool with 141" with scenarios {
@@ -383,5 +390,199 @@ test "a reader that goes away ends the tool with 141" with scenarios {
     process = start_command("-w 2 shop")
     process.close_output()
     expect process.wait_for_exit(1m) == 141
+  })
+}
+
+test "a report's times are planned with, and its cases are counted on standard error"
+    with scenarios {
+  with_tool(() => {
+    write_file(
+      "last.junit",
+      """
+        <?xml version="1.0" encoding="UTF-8"?>
+        <testsuites><testsuite name="shop" time="99"><properties><property name="a" value="b"/></properties><testcase classname="Orders" name="create" time="12"><system-out><![CDATA[<failure/><testcase name="x"/>]]></system-out></testcase><testsuite><testcase classname="Prices" name="a &lt; b" time="0.5005"/><testcase classname="Prices" name="zero" time="5.8e-05"/></testsuite><testcase classname="Gone" name="old" time="40"/></testsuite></testsuites>
+
+        """,
+    )
+    suite_json = `{"tests": [{"name": "Orders.create"}, {"name": "Prices.a < b"}, `
+      + `{"name": "Prices.zero"}, {"name": "Prices.fresh"}]}`
+    stdout = """
+      Shard 1: 12,000 ms, 1 test
+        test      12,000 ms  Orders.create
+
+      Shard 2: 1,003 ms, 3 tests
+        test         501 ms  Prices.a < b
+        new test     501 ms  Prices.fresh
+        test           1 ms  Prices.zero
+
+      Predicted build time: 12,000 ms on 2 workers.
+      Another worker wouldn't help: the test "Orders.create" takes that long on a shard of its own.
+
+      """
+    expect run_command("-w 2 --reports last.junit", input: suite_json) == CommandResult {
+      stdout,
+      stderr: "shard-plan: reports: 1, cases: 4, unmatched: 1, new tests: 1\n",
+    }
+  })
+}
+
+test "a folder's reports are found at any depth, and copies count once" with scenarios {
+  with_tool(() => {
+    write_file(
+      "runs/1/r.xml",
+      `<testsuite><testcase classname="A" name="a" time="9"/>`
+        + `<testcase classname="A" name="b" time="0.1"/></testsuite>`,
+    )
+    write_file(
+      "runs/2/deep/r.xml",
+      `<testsuite><testcase classname="A" name="a" time="2"/>`
+        + `<testcase classname="A" name="b" time="0.201"/></testsuite>`,
+    )
+    write_file(
+      "runs/copy.xml",
+      `<testsuite><testcase classname="A" name="a" time="9"/>`
+        + `<testcase classname="A" name="b" time="0.1"/></testsuite>`,
+    )
+    write_file("runs/log.txt", "<not xml")
+    suite_json = `{"tests": [{"name": "A.a", "timings_ms": [1000]}, {"name": "A.b"}]}`
+    stdout = `{"predicted_ms":2151,"another_worker":{"helps":true,"saves_ms":151},`
+      + `"shards":[{"shard":1,"predicted_ms":2151,"fixtures":[],"tests":[`
+      + `{"name":"A.a","predicted_ms":2000,"is_new":false},`
+      + `{"name":"A.b","predicted_ms":151,"is_new":false}]}]}`
+      + "\n"
+    expect run_command("-w 1 --json --reports runs --reports runs/1/r.xml", input: suite_json)
+      == CommandResult {
+        stdout,
+        stderr: "shard-plan: reports: 2, cases: 4, unmatched: 0, new tests: 0\n",
+      }
+  })
+}
+
+test "a pattern can give a whole file the sum of its cases" with scenarios {
+  with_tool(() => {
+    write_file(
+      "one.xml",
+      `<testsuite><testcase classname="o" name="a" file="orders.py" time="1.0004"/>`
+        + `<testcase classname="s" name="a" file="stock.py" time="0.7"/>`
+        + `<testcase classname="o" name="b" file="orders.py" time="2.0004"/>`
+        + `<testcase classname="o" name="c" file="orders.py" time="50"><skipped/></testcase>`
+        + `<testcase classname="o" name="d" file="orders.py"/>`
+        + `<testcase classname="o" name="e" time="7"/></testsuite>`,
+    )
+    write_file(
+      "two.xml",
+      `<testsuite><testcase classname="o" name="a" file="orders.py" time="1"/>`
+        + `<testcase classname="o" name="b" file="orders.py" time="0.01"><failure message="no"/></testcase>`
+        + `<testcase classname="s" name="a" file="stock.py" time="0.9"/></testsuite>`,
+    )
+    suite_json = `{"tests": [{"name": "tests/orders.py"}, {"name": "tests/stock.py"}]}`
+    stdout = `{"predicted_ms":3800,"another_worker":{"helps":true,"saves_ms":800},`
+      + `"shards":[{"shard":1,"predicted_ms":3800,"fixtures":[],"tests":[`
+      + `{"name":"tests/orders.py","predicted_ms":3000,"is_new":false},`
+      + `{"name":"tests/stock.py","predicted_ms":800,"is_new":false}]}]}`
+      + "\n"
+    expect run_command(
+      `-w 1 --json --reports one.xml --reports two.xml --report-name tests/{file}`,
+      input: suite_json,
+    )
+      == CommandResult {
+        stdout,
+        stderr: "shard-plan: reports: 2, cases: 9, unmatched: 1, new tests: 0\n",
+      }
+  })
+}
+
+test "tests that failed or were skipped stay new, and are guessed from the reported ones"
+    with scenarios {
+  with_tool(() => {
+    write_file(
+      "r.xml",
+      `<testsuite><testcase classname="Pages" name="home" time="4"/>`
+        + `<testcase classname="Pages" name="cart" time="600"><error>timed out</error></testcase>`
+        + `<testcase classname="Pages" name="login" time="0"><skipped/></testcase>`
+        + `<testcase classname="Sums" name="add" time="0.01"/>`
+        + `<testcase classname="Sums" name="tax" time="2E-2"/>`
+        + `<testcase classname="Sums" name="gone" time="0"><skipped/></testcase>`
+        + `</testsuite>`,
+    )
+    suite_json = `{"fixtures": [{"name": "browser", "setup_ms": 5000}], "tests": [`
+      + `{"name": "Pages#home", "fixtures": ["browser"]}, `
+      + `{"name": "Pages#cart", "fixtures": ["browser"]}, `
+      + `{"name": "Pages#login", "fixtures": ["browser"]}, {"name": "Sums#add"}, `
+      + `{"name": "Sums#tax"}], "chains": [["Pages#login", "Pages#cart"]]}`
+    stdout = `{"predicted_ms":17030,"another_worker":{"helps":true,"saves_ms":4030},`
+      + `"shards":[{"shard":1,"predicted_ms":17030,"fixtures":[`
+      + `{"name":"browser","setup_ms":5000}],"tests":[`
+      + `{"name":"Pages#login","predicted_ms":4000,"is_new":true},`
+      + `{"name":"Pages#cart","predicted_ms":4000,"is_new":true},`
+      + `{"name":"Pages#home","predicted_ms":4000,"is_new":false},`
+      + `{"name":"Sums#add","predicted_ms":10,"is_new":false},`
+      + `{"name":"Sums#tax","predicted_ms":20,"is_new":false}]}]}`
+      + "\n"
+    expect run_command(
+      `-w 1 --json --reports r.xml --report-name {classname}#{name}`,
+      input: suite_json,
+    )
+      == CommandResult {
+        stdout,
+        stderr: "shard-plan: reports: 1, cases: 6, unmatched: 1, new tests: 2\n",
+      }
+  })
+}
+
+test "a folder with no reports is fine" with scenarios {
+  with_tool(() => {
+    write_file("runs/empty.txt", "no builds yet\n")
+    suite_json = `{"tests": [{"name": "b"}, {"name": "a"}]}`
+    stdout = "a\nb\n"
+    expect run_command("-w 1 --shard 1 --reports runs", input: suite_json) == CommandResult {
+      stdout,
+      stderr: "shard-plan: reports: 0, cases: 0, unmatched: 0, new tests: 2\n",
+    }
+  })
+}
+
+test "a report that's cut short is refused by name" with scenarios {
+  with_tool(() => {
+    write_file(
+      "runs/good.xml",
+      `<testsuite><testcase classname="A" name="a" time="1"/></testsuite>`,
+    )
+    write_file("runs/short.xml", `<testsuite><testcase classname="A" name="a" time="2"/>`)
+    suite_json = `{"tests": [{"name": "A.a"}]}`
+    expect run_command("-w 1 --shard 1 --reports runs", input: suite_json) == CommandResult {
+      exit_code: 1,
+      stderr: "shard-plan: \"runs/short.xml\": it isn't well-formed XML: the document ends too soon, on line 1, column 55\n",
+    }
+  })
+}
+
+test "a bad time is refused even on an unmatched case" with scenarios {
+  with_tool(() => {
+    write_file(
+      "comma.xml",
+      `<testsuite><testcase classname="A" name="a" time="1"/>`
+        + `<testcase classname="Gone" name="b" time="1,5"/></testsuite>`,
+    )
+    suite_json = `{"tests": [{"name": "A.a"}]}`
+    expect run_command("-w 1 --reports comma.xml", input: suite_json) == CommandResult {
+      exit_code: 1,
+      stderr: "shard-plan: \"comma.xml\": the time \"1,5\" isn't a number of seconds, such as 0.25\n",
+    }
+  })
+}
+
+test "a missing report, a bad pattern or a pattern with no reports exits with 2" with scenarios {
+  with_tool(() => {
+    write_file("r.xml", "<testsuite/>")
+    for (options, message) in [
+      ("--reports r.xml --reports gone", `"gone": no such file or folder`),
+      (`--report-name {name}`, "--report-name needs --reports"),
+      (`--reports r.xml --report-name {class}.{name}`, "no other brace"),
+      ("--reports r.xml --report-name name", "must have"),
+    ] {
+      ran = run_command("-w 1 shop {options}")
+      expect ran.exit_code == 2 and ran.stdout == "" and ran.stderr.contains(message)
+    }
   })
 }
