@@ -48,9 +48,9 @@ None.
   in that report. A single time that's too long is refused on any case.
 - A case that's both skipped and failed counts as failed. Only its direct children say which it is.
 - An element or attribute with a prefix, such as `x:failure`, is ignored. A default namespace changes
-  nothing. A prefix that isn't declared is refused.
+  nothing.
 - A report's byte-order mark, declared encoding and DOCTYPE are passed over, so a report that uses an
-  entity of its own is refused.
+  entity of its own is refused. What a DOCTYPE declares isn't checked or used.
 - Inside a folder of reports, links to folders aren't followed, and pipes and devices are passed over.
   A link named `.xml` that's broken, or leads out of the folder, is a path that can't be read.
 - The line that counts the reports has plain numbers, with no commas.

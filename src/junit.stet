@@ -1,5 +1,6 @@
 // Reads the cases in a JUnit XML report.
-import xml
+import scan
+import ./elements { Element }
 import ./input { Milliseconds }
 import ./pattern { Pattern }
 import ./seconds
@@ -29,38 +30,33 @@ pub fn Problem.message(self) -> Text {
 
 pub fn parse(source: [u8], naming: Pattern) -> List<Case> {
   text = source.utf8() else fail Problem.not_utf8
-  read_cases(text, naming) catch xml.ParseError(e) { fail Problem.malformed("{e}") }
+  read_cases(text, naming) catch scan.ParseError(e) { fail Problem.malformed("{e}") }
 }
 
 fn read_cases(text: Str, naming: Pattern) -> List<Case> {
-  no_limits = xml.Limits { max_depth: Size.max_items(), max_attributes: Size.max_items() }
-  var reader = xml.new_reader(text, no_limits)
   var found = List<Case>()
-  var parents = List<Size?>()  // For each open element, its place in `found` if it's a case.
-  while reader.next() is some(event) {
-    if event is :close { _ = parents.pop() }
-    if event is not :open { continue }
-
-    element = reader.qualified_name
-    if parents.is_empty() {
-      if not (element is "testsuites" | "testsuite") { fail Problem.wrong_root(element) }
-    } else if parents[parents.size - 1] is some(parent) {
-      if element == "skipped" { found[parent].is_skipped = true }
-      if element is "failure" | "error" { found[parent].has_failed = true }
+  var parents = List<Size?>()  // For each element around this one, its place in `found`, if any.
+  elements.for_each(text, element => {
+    parents.truncate(element.depth)
+    if element.depth == 0 {
+      if element.name is not "testsuites" | "testsuite" { fail Problem.wrong_root(element.name) }
+    } else if parents[element.depth - 1] is some(parent) {
+      if element.name == "skipped" { found[parent].is_skipped = true }
+      if element.name is "failure" | "error" { found[parent].has_failed = true }
     }
 
-    if element == "testcase" {
+    if element.name == "testcase" {
       parents.push(found.size)
-      found.push(Case { name: naming.name_of(reader), ms: time_of(reader) })
+      found.push(Case { name: naming.name_of(element.attributes), ms: time_of(element) })
     } else {
       parents.push(none)
     }
-  }
+  })
 
   found
 }
 
-fn time_of(case: xml.Reader) -> Milliseconds? {
-  time = try case.attribute("time")
+fn time_of(case: Element) -> Milliseconds? {
+  time = try case.attributes.get("time")
   seconds.to_ms(time) catch reason { fail Problem.bad_time(time, reason) }
 }

@@ -1,5 +1,4 @@
 // The pattern that makes a test's name from the attributes of a report's case.
-import xml
 
 // A pattern as the user writes it.
 pub type Source = Text
@@ -29,13 +28,13 @@ fn parse(source: Str) -> Pattern? {
   if pieces.any(piece => piece is :attribute(_)) { Pattern { pieces } } else { none }
 }
 
-// `case` is at a start tag. This is none if it lacks an attribute that the pattern uses.
-pub fn Pattern.name_of(self, case: xml.Reader) -> Text? {
+// This is none if the case lacks an attribute that the pattern uses.
+pub fn Pattern.name_of(self, attributes: Map<Text, Text>) -> Text? {
   var name = ""
   for piece in @pieces {
     match piece {
       :literal(text) => name.add(text)
-      :attribute(attribute) => name.add(try case.attribute(attribute))
+      :attribute(attribute) => name.add(try attributes.get(attribute))
     }
   }
 

@@ -1,18 +1,16 @@
-fn name_of(source: Source, element: Str) -> Text? {
-  var reader = xml.new_reader(element, xml.Limits {})
-  _ = reader.next()
-  Pattern(source).name_of(reader)
+fn name_of(source: Source, take attributes: List<(Text, Text)>) -> Text? {
+  Pattern(source).name_of(Map.of_pairs(attributes))
 }
 
 test "placeholders stand for attributes, and other text for itself" {
-  element = `<testcase classname="A" name="a &lt; &#233;" file="{name}.py"/>`
-  expect name_of(usual, element) == "A.a < é"
-  expect name_of(`é/{file}::{classname}{classname}!`, element) == `é/{name}.py::AA!`
+  attributes: List<(Text, Text)> = [("classname", "A"), ("name", "a < é"), ("file", `{name}.py`)]
+  expect name_of(usual, attributes) == "A.a < é"
+  expect name_of(`é/{file}::{classname}{classname}!`, attributes) == `é/{name}.py::AA!`
 }
 
 test "a missing attribute gives no name, but an empty one does" {
-  expect name_of(usual, `<testcase name="a"/>`) is none
-  expect name_of(usual, `<testcase classname="" name="a"/>`) == ".a"
+  expect name_of(usual, [("name", "a")]) is none
+  expect name_of(usual, [("classname", ""), ("name", "a")]) == ".a"
 }
 
 test "a pattern has a placeholder, and no other brace" {
