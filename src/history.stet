@@ -53,8 +53,32 @@ fn History.add(edit self, all_cases: [Case], names: Set<Text>) {
 
 // The timings that one report's cases give to the tests with these names.
 fn timings_in(all_cases: [Case], names: Set<Text>) -> List<Timing> {
+  claim if succeeds { result.all_distinct(timing => timing.test) }
+  claim if succeeds {
+    every name: Text {
+      result.any(timing => timing.test == name) == (names.has(name) and is_timed(name, all_cases))
+    }
+  }
+
+  claim if succeeds {
+    every timing in result { timing.ms == total_ms(timing.test, all_cases) }
+  }
+
+  claim if fails {
+    any name in names {
+      is_timed(name, all_cases) and total_ms(name, all_cases) >= 1 << 53
+    }
+  }
+
   var sums = Map<Text, i128>(), failed = Set<Text>()
-  for case in all_cases {
+  for done, case in all_cases {
+    invariant every test: Text { failed.has(test) == has_failure(test, all_cases[..done]) }
+    invariant every test: Text {
+      sums.has(test) == all_cases[..done].any(each => counts_for(test, each))
+    }
+
+    invariant every test: Text { (sums.get(test) else 0) == total_ms(test, all_cases[..done]) }
+
     name = case.name else continue
     if case.has_failed { failed.add(name) }
     if not case.is_skipped and case.ms is some(ms) { sums.get_or_insert(name, 0) += ms }
@@ -70,16 +94,57 @@ fn timings_in(all_cases: [Case], names: Set<Text>) -> List<Timing> {
   timings
 }
 
-// The suite as it would be if the user had typed these timings into it.
-pub fn with_timings(take typed: Input, timings: [Timing]) -> Input {
-  var by_test = Map<Text, List<Milliseconds>>()
-  for timing in timings { by_test.get_or_insert(timing.test, []).push(timing.ms) }
+spec fn is_timed(test: Text, all_cases: [Case]) -> Bool {
+  all_cases.any(case => counts_for(test, case)) and not has_failure(test, all_cases)
+}
 
-  for edit test in typed.tests {
-    if by_test.get(test.name) is some(more) { test.timings_ms.extend(more) }
+spec fn has_failure(test: Text, all_cases: [Case]) -> Bool {
+  all_cases.any(case => case.name == test and case.has_failed)
+}
+
+spec fn counts_for(test: Text, case: Case) -> Bool {
+  case.name == test and not case.is_skipped and case.ms is not none
+}
+
+spec fn total_ms(test: Text, all_cases: [Case]) -> Int {
+  all_cases.sum(case => if counts_for(test, case) and case.ms is some(ms) { ms } else { 0 })
+}
+
+// The suite as it would be if the user had typed these timings into it.
+pub fn with_timings(typed: Input, timings: [Timing]) -> Input {
+  claim is_typed_in(result, typed, timings)
+
+  var by_test = Map<Text, List<Milliseconds>>()
+  for done, timing in timings {
+    invariant every test: Text {
+      (by_test.get(test) else []) == times_of(test, timings[..done])
+    }
+
+    by_test.get_or_insert(timing.test, []).push(timing.ms)
   }
 
-  typed
+  tests = typed.tests.map(test => Test {
+    ..test,
+    timings_ms: test.timings_ms + (by_test.get(test.name) else []),
+  })
+
+  Input { ..typed, tests }
+}
+
+// `given` differs from `typed` only in that each test has its own of these timings too.
+pub spec fn is_typed_in(given: Input, typed: Input, timings: [Timing]) -> Bool {
+  given.fixtures == typed.fixtures
+    and given.chains == typed.chains
+    and given.tests.size == typed.tests.size
+    and every at, test in typed.tests {
+      given.tests[at].name == test.name
+        and given.tests[at].fixtures == test.fixtures
+        and given.tests[at].timings_ms == test.timings_ms + times_of(test.name, timings)
+    }
+}
+
+spec fn times_of(test: Text, timings: [Timing]) -> [Milliseconds] {
+  timings.filter(timing => timing.test == test).map(timing => timing.ms)
 }
 
 // `given` is the suite with these timings added.

@@ -38,6 +38,8 @@ Options is cli.Cli {
   report_name as "--report-name PATTERN"
 }
 
+fn Options.naming(self) -> Pattern { Pattern(@report_name else pattern.usual) }
+
 const invalid_input = 1
 const unreadable_input = 2
 const lost_output = 3
@@ -49,8 +51,22 @@ data Loaded { given: Input, past: History }
 data Output { text: Text, summary: Text }
 
 fn load(source: [u8], reports: [Report], options: Options) -> Loaded {
+  claim succeeds
+    == (input.parse(source) returns typed and History(reports, options.naming(), typed) returns _)
+
+  // Reports only supply timings.
+  claim if succeeds {
+    input.parse(source) returns typed
+      and History(reports, options.naming(), typed) returns past
+      and history.is_typed_in(result.given, typed, past.timings)
+  }
+
+  claim if reports.is_empty() and input.parse(source) returns typed {
+    succeeds and result.given == typed
+  }
+
   typed = input.parse(source)
-  past = History(reports, Pattern(options.report_name else pattern.usual), typed)
+  past = History(reports, options.naming(), typed)
   Loaded { given: history.with_timings(typed, past.timings), past }
 }
 
