@@ -1,4 +1,6 @@
 // Turns recent builds' reports into timings, and adds those to the suite's own.
+part proofs/history
+
 import ./input { Input, Milliseconds, Test }
 import ./junit { Case }
 import ./pattern { Pattern }
@@ -20,23 +22,41 @@ pub data Problem { path: Text, reason: Text }
 pub fn Problem.message(self) -> Text { "\"{@path}\": {@reason}" }
 
 data SumTooLong { test: Text }
+data Refused { contents: List<u8>, reason: Text }
 
 // Reports with identical bytes count as one.
 pub fn History.new(reports: [Report], naming: Pattern, typed: Input) -> History {
-  names = Set.of(typed.tests.map(test => Text(test.name)))
-  var history = History {}, seen = Set<List<u8>>()
-  for report in reports {
-    if seen.has(report.contents) { continue }
-    seen.add(report.contents)
+  read_all(distinct_contents(reports), naming, typed) catch refused {
+    report = reports.first_where(each => each.contents == refused.contents) else never
+    fail Problem { path: report.path, reason: refused.reason }
+  }
+}
 
-    history.add(junit.parse(report.contents, naming), names) catch e {
+// These are sorted, so that nothing can depend on the order in which they were given.
+fn distinct_contents(reports: [Report]) -> List<List<u8>> {
+  claim is_ascending(result)
+  claim every contents: List<u8> {
+    result.has(contents) == reports.any(each => each.contents == contents)
+  }
+
+  var distinct = reports.map(report => report.contents)
+  distinct.sort()
+  distinct.dedup()
+  distinct
+}
+
+fn read_all(all_contents: [List<u8>], naming: Pattern, typed: Input) -> History {
+  names = Set.of(typed.tests.map(test => Text(test.name)))
+  var history = History {}
+  for contents in all_contents {
+    history.add(junit.parse(contents, naming), names) catch e {
       reason = match e {
         junit.Problem(problem) => problem.message()
         SumTooLong { test } =>
           "the cases of \"{test}\" add up to more than {input.max_ms.with_commas()} ms"
       }
 
-      fail Problem { path: report.path, reason }
+      fail Refused { contents, reason }
     }
   }
 

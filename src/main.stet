@@ -70,6 +70,19 @@ fn load(source: [u8], reports: [Report], options: Options) -> Loaded {
   Loaded { given: history.with_timings(typed, past.timings), past }
 }
 
+// The plan is made from what's loaded, so it's the same too.
+pub proof fn same_reports_load_alike(source: [u8], a: [Report], b: [Report], options: Options) {
+  require history.are_same_reports(a, b)
+
+  claim if load(source, a, options) returns loaded {
+    if load(source, b, options) returns other { identical(other, loaded) }
+  }
+
+  if input.parse(source) returns typed {
+    history.same_reports_give_the_same_history(a, b, options.naming(), typed)
+  }
+}
+
 fn output_for(source: [u8], reports: [Report], options: Options) -> Output {
   // Input that loads is only refused if it isn't a valid suite.
   claim succeeds
