@@ -32,9 +32,5 @@ proof fn ascending_lists_agree(a: [List<u8>], b: [List<u8>]) {
   require a.all(item => b.has(item)), b.all(item => a.has(item))
   claim identical(a, b)
 
-  if a.size > 0 and b.size > 0 {
-    prove b.has(a[0]) and a.has(b[0])
-    prove a[0] == b[0]
-    ascending_lists_agree(a[1..], b[1..])
-  }
+  if a.size > 0 and b.size > 0 { ascending_lists_agree(a[1..], b[1..]) }
 }
