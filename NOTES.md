@@ -1,7 +1,11 @@
 # Notes
 
 ## Open questions about the spec
-None.
+- What should `--failed-first` do with a failed test that's chained after one with fewer failures?
+  Running it first would break rule 2, so that rule wins, and the tests before it move up with it.
+- May another test run between chained ones? Rule 2 allows it, so `--failed-first` does that rather
+  than keep a failed test waiting for the rest of a chain. If SPEC.md's "stay together" means back to
+  back, chained tests should move up as one block instead.
 
 ## Rules that must always hold
 1. Every test of mine runs exactly once, even a new one with no timings.
@@ -21,9 +25,13 @@ None.
      predicted time of all timed tests, or 1,000 ms if no test is timed.
 10. No worker is idle while another has tests that could be parted without breaking a chain, and my
     build is no slower for that.
-11. Reports only supply timings. I get exactly the plan and advice that I'd get by typing those timings
-    into my suite, so a report never adds or drops a test.
-12. Giving the same reports in another order, from other paths or more than once never changes the plan.
+11. Reports only supply timings and, with `--failed-first`, the order within a shard. That order aside,
+    I get exactly the plan and advice that I'd get by typing those timings into my suite, so a report
+    never adds or drops a test.
+12. Giving the same reports in another order, from other paths or more than once never changes the plan
+    or the order of my tests.
+13. `--failed-first` only changes the order within a shard. Each shard keeps its number, tests, fixtures
+    and predicted time, and the advice is the same.
 
 ## Other rules
 - A name can't be empty, or contain an ASCII control character or one of the line breaks U+0085,
@@ -36,13 +44,14 @@ None.
   reader keeps each number exact.
 - There may be up to 1,000,000 workers, so that a mistyped count is refused and can't fill the memory.
 - A fixture that a test lists twice is paid for once, and one that no test needs isn't paid for.
-- If chained tests take the whole time, the advice names the first to run and counts the others, which
-  may be from several chains that share a test.
+- If chained tests take the whole time, the advice names the first to run without `--failed-first`, and
+  counts the others, which may be from several chains that share a test.
 - If the chains go in several circles, the refusal names one of them.
 - A chain of one test, or of none, changes nothing.
 - A worker that would save no time takes about half the tests of the slowest shard that can be parted.
 - Shards are listed slowest first, so idle ones come last. Within one, tests go by name, except that
-  chained tests run as a block, where the first of their names would be.
+  chained tests run as a block, where the first of their names would be. That's the usual order,
+  which `--failed-first` starts from.
 - A case's time is rounded before it's added up, or compared with the limit of 2^53 - 1 ms.
 - A sum is only refused if it would be a timing, so not for unmatched cases or for a test that failed
   in that report. A single time that's too long is refused on any case.
