@@ -1,4 +1,5 @@
-// Turns recent builds' reports into timings, and adds those to the suite's own.
+// Turns recent builds' reports into timings and counts of failures, and adds the timings to the
+// suite's own.
 part proofs/history
 
 import ./input { Input, Milliseconds, Test }
@@ -10,8 +11,12 @@ pub data Report { path: Text, contents: List<u8> }
 
 pub data Timing { test: Text, ms: Milliseconds }
 
+// For each test that has failed, the number of reports in which it did.
+pub type Failures = Map<Text, Int>
+
 pub data History {
   timings: List<Timing> = [],
+  failures: Failures = Map(),
   report_count: Int = 0,
   case_count: Int = 0,
   unmatched_count: Int = 0,
@@ -66,9 +71,20 @@ fn read_all(all_contents: [List<u8>], naming: Pattern, typed: Input) -> History 
 // Adds one report's cases.
 fn History.add(edit self, all_cases: [Case], names: Set<Text>) {
   @timings.append(timings_in(all_cases, names))
+  for test in failed_in(all_cases, names) { @failures.increment(test) }
   @report_count += 1
   @case_count += all_cases.size
   @unmatched_count += all_cases.count(case => not (case.name is some(name) and names.has(name)))
+}
+
+// Which of the tests with these names failed in one report's cases.
+fn failed_in(all_cases: [Case], names: Set<Text>) -> Set<Text> {
+  var failed = Set<Text>()
+  for case in all_cases {
+    if case.has_failed and case.name is some(name) and names.has(name) { failed.add(name) }
+  }
+
+  failed
 }
 
 // The timings that one report's cases give to the tests with these names.

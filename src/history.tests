@@ -51,3 +51,15 @@ test "timings join the suite's own, and unmatched cases are only counted" {
 
   expect history.summary(given) == "reports: 2, cases: 4, unmatched: 3, new tests: 1"
 }
+
+test "a test's failures are the distinct reports in which any of its cases failed" {
+  failed = "<testcase name='a'>{each("<failure/>", "<error/>", "<skipped/><error/>")}</testcase>"
+  history = history_of([failed, failed, one_second, failed + one_second + failed])
+  expect history.failures == Map.of_pairs([("a", 2)])
+}
+
+test "skipped, flaky and unmatched cases aren't failures" {
+  report = "<testcase name='a'><skipped/></testcase><testcase name='b'><flakyFailure/></testcase>"
+    + "<testcase name='gone'><failure/></testcase><testcase><error/></testcase>"
+  expect history_of([report]).failures.is_empty()
+}
