@@ -1,0 +1,88 @@
+import random
+import ./input { Input }
+import ./samples { HandCount }
+import ./suites { SampleInput }
+
+fn letters(word: Str) -> List<Name> { word.char_list().map(letter => Name("{letter}")) }
+
+// The order of the tests a to e on one worker. `failed` has a test's letter for each failure.
+fn order_of(chains: [Str], failed: Str) -> Text {
+  given = Input {
+    tests: letters("abcde").map(name => input.Test { name }),
+    chains: chains.map(chain => letters(chain)),
+  }
+
+  var failures: Failures = Map()
+  for name in letters(failed) { failures.increment(name) }
+  ordered = failed_first(plan.plan_for(given, 1), given.chains, failures)
+  ordered.shards[0].tests.map(test => Text(test.name)).join("")
+}
+
+test "the most failures come first, and ties and the rest keep their order" {
+  expect order_of([], failed: "ebdd") == "dbeac"
+  expect order_of(["ea"], failed: "") == "eabcd"
+  expect order_of(["ea"], failed: "abcde") == "eabcd"
+}
+
+test "a failed test brings along the tests that it waits for" {
+  expect order_of(["edc"], failed: "c") == "edcab"
+  expect order_of(["edc"], failed: "cccbbe") == "edcba"
+  expect order_of(["ed", "dc", "eb"], failed: "c") == "edcab"
+}
+
+test "a failed test leaves behind the tests that it doesn't wait for" {
+  expect order_of(["bcd"], failed: "be") == "beacd"
+  expect order_of(["bcd"], failed: "ce") == "bcead"
+  expect order_of(["ac", "bc"], failed: "b") == "bacde"
+}
+
+// The test itself, and all that can't run until it has.
+fn model_waiting_for(name: Name, chains: [Chain]) -> List<Name> {
+  var found: List<Name> = [name]
+  for chain in chains {
+    if chain.find(name) is some(at) and chain.get(at + 1) is some(next) {
+      found.append(model_waiting_for(next, chains))
+    }
+  }
+
+  found
+}
+
+// Takes what the tests with 3 failures need, then what those with 2 need, and so on.
+fn model_order(tests: [Test], chains: [Chain], failures: Failures) -> List<Test> {
+  var ordered = List<Test>()
+  for count in [3, 2, 1, 0] {
+    for test in tests {
+      if model_waiting_for(test.name, chains).any(name => (failures.get(name) else 0) == count) {
+        ordered.push_unique(test)
+      }
+    }
+  }
+
+  ordered
+}
+
+test "only the order changes, to that of a plain model, and the chains are kept" (
+  sample: SampleInput,
+  workers: HandCount,
+  seed: u64,
+) {
+  given = sample.input()
+  var failures: Failures = Map(), rng = random.new(seed)
+  for test in given.tests {
+    if rng.below(2) == 0 { failures[test.name] = 1 + rng.below(3) }
+  }
+
+  var expected = plan.plan_for(given, workers)
+  ordered = failed_first(expected, given.chains, failures)
+  for edit shard in expected.shards {
+    shard.tests = model_order(shard.tests, given.chains, failures)
+  }
+
+  expect ordered == expected
+  for chain in given.chains {
+    expect ordered.shards.any(shard => {
+      shard.tests.map(test => test.name).filter(name => chain.has(name)) == chain
+    })
+  }
+}
