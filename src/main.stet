@@ -1,4 +1,5 @@
-// shard-plan --workers N [--shard K | --json] [--reports PATH]... [--report-name PATTERN] [FILE]
+// shard-plan --workers N [--shard K | --json] [--reports PATH]... [--report-name PATTERN]
+//   [--failed-first] [FILE]
 import cli
 import io
 import json
@@ -8,7 +9,8 @@ import ./chains
 import ./history { History, Report }
 import ./input { Input }
 import ./pattern { Pattern }
-import ./plan
+import ./plan { Plan }
+import ./priority
 import ./report
 import ./report_files
 import ./suite
@@ -25,10 +27,12 @@ data Options {
   json: Bool,                    // print the plan as JSON
   reports: List<cli.File>,       // take timings from a JUnit XML report, or a folder of them
   report_name: pattern.Source?,  // a case's test name (default: {classname}.{name})
+  failed_first: Bool,            // start each shard with the tests that failed in the reports
 }
   where (shard else 1) <= workers, "--shard is more than --workers",
     shard is none or not json, "--shard and --json can't be used together",
-    report_name is none or not reports.is_empty(), "--report-name needs --reports"
+    report_name is none or not reports.is_empty(), "--report-name needs --reports",
+    not failed_first or not reports.is_empty(), "--failed-first needs --reports"
 
 Options is cli.Cli {
   file as "FILE",
@@ -54,7 +58,7 @@ fn load(source: [u8], reports: [Report], options: Options) -> Loaded {
   claim succeeds
     == (input.parse(source) returns typed and History(reports, options.naming(), typed) returns _)
 
-  // Reports only supply timings.
+  // Reports only add timings to the suite.
   claim if succeeds {
     input.parse(source) returns typed
       and History(reports, options.naming(), typed) returns past
@@ -103,15 +107,22 @@ fn output_for(source: [u8], reports: [Report], options: Options) -> Output {
   }
 
   loaded = load(source, reports, options)
-  Output { text: plan_text(loaded.given, options), summary: loaded.past.summary(loaded.given) }
+  Output { text: plan_text(loaded, options), summary: loaded.past.summary(loaded.given) }
 }
 
-fn plan_text(given: Input, options: Options) -> Text {
-  planned = plan.plan_for(given, options.workers)
-  if options.shard is some(number) { return report.test_names(planned.shards[number - 1]) }
+fn plan_text(loaded: Loaded, options: Options) -> Text {
+  planned = plan.plan_for(loaded.given, options.workers)
+  ordered = in_running_order(planned, loaded, options)
+  if options.shard is some(number) { return report.test_names(ordered.shards[number - 1]) }
 
-  advised = advice.advise(given, planned)
-  if options.json { report.json_text(planned, advised) } else { report.text(planned, advised) }
+  advised = advice.advise(loaded.given, ordered)
+  if options.json { report.json_text(ordered, advised) } else { report.text(ordered, advised) }
+}
+
+fn in_running_order(take planned: Plan, loaded: Loaded, options: Options) -> Plan {
+  if not options.failed_first { return planned }
+
+  priority.failed_first(planned, loaded.given.chains, loaded.past.failures)
 }
 
 // Prints the message on standard error, with any control characters escaped, and returns the code.
