@@ -1,6 +1,7 @@
 #!/usr/bin/env python3
 """Plans suites from reports, and again with the timings that Python reads from those reports typed in.
-The output has to be the same, however the reports are ordered, named or repeated."""
+The output has to be the same, however the reports are ordered, named or repeated. With --failed-first,
+only the order within a shard may differ, by the failures that Python reads."""
 import json
 import os
 import random
@@ -20,8 +21,9 @@ def run(suite, *options):
 
 
 def type_in(suite, reports, pattern):
-    """The suite with the reports' timings, and the line that counts them."""
+    """The suite with the reports' timings, the line that counts them, and each test's failures."""
     timings = {test["name"]: list(test["timings_ms"]) for test in suite["tests"]}
+    failures = dict.fromkeys(timings, 0)
     case_count = unmatched = 0
     for report in set(reports):
         matched = {}
@@ -38,12 +40,26 @@ def type_in(suite, reports, pattern):
         for name, cases in matched.items():
             times = [int((Decimal(case.get("time")) * 1000).to_integral_value(ROUND_HALF_UP))
                      for case in cases if "time" in case.attrib and case.find("skipped") is None]
-            if times and not any(child.tag in ("failure", "error") for case in cases for child in case):
+            if any(child.tag in ("failure", "error") for case in cases for child in case):
+                failures[name] += 1
+            elif times:
                 timings[name].append(sum(times))
     tests = [{**test, "timings_ms": timings[test["name"]]} for test in suite["tests"]]
     line = (f"shard-plan: reports: {len(set(reports))}, cases: {case_count}, unmatched: {unmatched}, "
             f"new tests: {sum(not times for times in timings.values())}\n")
-    return {**suite, "tests": tests}, line
+    return {**suite, "tests": tests}, line, failures
+
+
+def failed_first(plan_json, suite, failures):
+    """The plan with its failed tests first. These suites' chains don't overlap."""
+    priority = dict(failures)
+    for chain in suite["chains"]:
+        for at in reversed(range(1, len(chain))):
+            priority[chain[at - 1]] = max(priority[chain[at - 1]], priority[chain[at]])
+    plan = json.loads(plan_json)
+    for shard in plan["shards"]:
+        shard["tests"].sort(key=lambda test: -priority[test["name"]])
+    return plan
 
 
 def make_case(classname, name):
@@ -81,20 +97,27 @@ def expect_plan(ran, typed_run, line):
     assert ran.stdout == typed_run.stdout, ran.args
 
 
+def expect_order(ran, ordered, line):
+    assert (ran.returncode, ran.stderr) == (0, line), (ran.stderr, line)
+    assert json.loads(ran.stdout) == ordered, ran.args
+
+
 pairs = [(classname, name) for classname in ["A", "A.b", "é & <ü>", ""] for name in ["c", "b.c", " \"it's\" "]]
 for trial in range(100):
     pattern = rng.choice(["{classname}.{name}", "{classname}", "tests/{file}", "{file}::{name}"])
     names = sorted({pattern.format(classname=c, name=n, file=f"{c}.py") for c, n in pairs} - {""})
     suite = make_suite(rng.sample(names, len(names) - 1) + ["never run"])
     reports = [make_report(rng.choices(pairs, k=rng.randrange(20))) for _ in range(rng.randint(1, 5))]
-    typed, line = type_in(suite, reports, pattern)
+    typed, line, failures = type_in(suite, reports, pattern)
     form = rng.choice([[], ["--json"], ["--shard", "2"]])
     typed_run = run(typed, *form)
+    ordered = failed_first(run(typed, "--json").stdout, suite, failures)
 
     paths = save(f"{trial}/first", reports) + save(f"{trial}/copies", rng.choices(reports, k=3))
     for places in [[f"{trial}/first"], [trial], rng.sample(paths, len(paths)) + [paths[0].resolve()]]:
         options = [f"--reports={place}" for place in places]
         expect_plan(run(suite, *form, *options, "--report-name", pattern), typed_run, line)
+        expect_order(run(suite, "--json", "--failed-first", *options, "--report-name", pattern), ordered, line)
 
 # Ten builds of 100,000 tests. Nine have one report each, and the other has one for each class.
 pairs = [(f"com.example.shop.Class{n // 10}", f"test_{n}") for n in range(100_000)]
@@ -102,13 +125,16 @@ suite = make_suite([".".join(pair) for pair in pairs])
 reports = [make_report(pairs) for _ in range(9)]
 reports += [make_report(pairs[at:at + 10]) for at in range(0, len(pairs), 10)]
 save("large", reports)
-typed, line = type_in(suite, reports, "{classname}.{name}")
+typed, line, failures = type_in(suite, reports, "{classname}.{name}")
 start = time.time()
 ran = run(suite, "--json", "--reports", "large")
 seconds = time.time() - start
 print(f"ten builds of 100,000 tests: {seconds:.1f} s")
 assert seconds < 60
-expect_plan(ran, run(typed, "--json"), line)
+typed_run = run(typed, "--json")
+expect_plan(ran, typed_run, line)
+ran = run(suite, "--json", "--reports", "large", "--failed-first")
+expect_order(ran, failed_first(typed_run.stdout, suite, failures), line)
 
 # A folder may hold more than files.
 suite = {"tests": []}

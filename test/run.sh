@@ -56,6 +56,10 @@ if run_shard 1 2> err; then echo "a refused suite passed"; exit 1; fi
 # README.md's example of reports, and the line that it shows for standard error.
 project=$(dirname "$0")/..
 cp -R "$project/examples" .
-sh -c "$(grep '^    out/shard-plan .* --reports ' "$project/README.md")" > plan 2> err
+sh -c "$(grep '^    out/shard-plan --workers 2 --reports ' "$project/README.md")" > plan 2> err
 expect_text plan 'test       1,300 ms  pages/search'
 [ "    $(cat err)" = "$(grep '^    shard-plan: ' "$project/README.md")" ] || { cat err; exit 1; }
+
+# README.md's example of --failed-first.
+sh -c "$(grep '^    out/shard-plan .* --failed-first ' "$project/README.md")" > plan 2> err
+[ "$(head -n 1 plan)" = pages/home ] || { cat plan; exit 1; }
