@@ -31,6 +31,10 @@ data Refused { contents: List<u8>, reason: Text }
 
 // Reports with identical bytes count as one.
 pub fn History.new(reports: [Report], naming: Pattern, typed: Input) -> History {
+  claim if succeeds {
+    counts_failures(result.failures, distinct_contents(reports), naming, typed)
+  }
+
   read_all(distinct_contents(reports), naming, typed) catch refused {
     report = reports.first_where(each => each.contents == refused.contents) else never
     fail Problem { path: report.path, reason: refused.reason }
@@ -51,9 +55,15 @@ fn distinct_contents(reports: [Report]) -> List<List<u8>> {
 }
 
 fn read_all(all_contents: [List<u8>], naming: Pattern, typed: Input) -> History {
+  claim if succeeds {
+    counts_failures(result.failures, all_contents, naming, typed)
+  }
+
   names = Set.of(typed.tests.map(test => Text(test.name)))
   var history = History {}
-  for contents in all_contents {
+  for done, contents in all_contents {
+    invariant counts_failures(history.failures, all_contents[..done], naming, typed)
+
     history.add(junit.parse(contents, naming), names) catch e {
       reason = match e {
         junit.Problem(problem) => problem.message()
@@ -70,6 +80,15 @@ fn read_all(all_contents: [List<u8>], naming: Pattern, typed: Input) -> History 
 
 // Adds one report's cases.
 fn History.add(edit self, all_cases: [Case], names: Set<Text>) {
+  claim if succeeds {
+    every test: Text {
+      failures_of(test, @failures) == min(
+        failures_of(test, old @failures) + Int(names.has(test) and has_failure(test, all_cases)),
+        Int.max_value(),
+      )
+    }
+  }
+
   @timings.append(timings_in(all_cases, names))
   for test in failed_in(all_cases, names) { @failures.increment(test) }
   @report_count += 1
@@ -79,6 +98,10 @@ fn History.add(edit self, all_cases: [Case], names: Set<Text>) {
 
 // Which of the tests with these names failed in one report's cases.
 fn failed_in(all_cases: [Case], names: Set<Text>) -> Set<Text> {
+  claim every test: Text {
+    result.has(test) == (names.has(test) and has_failure(test, all_cases))
+  }
+
   var failed = Set<Text>()
   for case in all_cases {
     if case.has_failed and case.name is some(name) and names.has(name) { failed.add(name) }
@@ -128,6 +151,24 @@ fn timings_in(all_cases: [Case], names: Set<Text>) -> List<Timing> {
   }
 
   timings
+}
+
+pub spec fn failures_of(test: Text, failures: Failures) -> Int { failures.get(test) else 0 }
+
+spec fn counts_failures(
+  failures: Failures,
+  all_contents: [List<u8>],
+  naming: Pattern,
+  typed: Input,
+) -> Bool {
+  every test in typed.tests {
+    failures_of(test.name, failures)
+      == all_contents.count(contents => is_failed_in(test.name, contents, naming))
+  }
+}
+
+spec fn is_failed_in(test: Text, contents: List<u8>, naming: Pattern) -> Bool {
+  junit.parse(contents, naming) returns all_cases and has_failure(test, all_cases)
 }
 
 spec fn is_timed(test: Text, all_cases: [Case]) -> Bool {
