@@ -74,7 +74,7 @@ fn load(source: [u8], reports: [Report], options: Options) -> Loaded {
   Loaded { given: history.with_timings(typed, past.timings), past }
 }
 
-// The plan is made from what's loaded, so it's the same too.
+// The plan and its order are made from what's loaded, so they're the same too.
 pub proof fn same_reports_load_alike(source: [u8], a: [Report], b: [Report], options: Options) {
   require history.are_same_reports(a, b)
 
@@ -95,7 +95,7 @@ fn output_for(source: [u8], reports: [Report], options: Options) -> Output {
   // Each worker's list, and the JSON, come from the one plan that the suite has.
   claim if succeeds {
     load(source, reports, options) returns loaded
-      and plan.plan_for(loaded.given, options.workers) returns planned
+      and plan_to_run(loaded, options) returns planned
       and if options.shard is some(number) {
         report.lists_tests(result.text, planned.shards[number - 1])
       } else if options.json {
@@ -111,18 +111,43 @@ fn output_for(source: [u8], reports: [Report], options: Options) -> Output {
 }
 
 fn plan_text(loaded: Loaded, options: Options) -> Text {
-  planned = plan.plan_for(loaded.given, options.workers)
-  ordered = in_running_order(planned, loaded, options)
-  if options.shard is some(number) { return report.test_names(ordered.shards[number - 1]) }
+  planned = plan_to_run(loaded, options)
+  if options.shard is some(number) { return report.test_names(planned.shards[number - 1]) }
 
-  advised = advice.advise(loaded.given, ordered)
-  if options.json { report.json_text(ordered, advised) } else { report.text(ordered, advised) }
+  advised = advice.advise(loaded.given, planned)
+  if options.json { report.json_text(planned, advised) } else { report.text(planned, advised) }
 }
 
-fn in_running_order(take planned: Plan, loaded: Loaded, options: Options) -> Plan {
+// The suite's plan, with each shard's tests in the order that the options ask for.
+fn plan_to_run(loaded: Loaded, options: Options) -> Plan {
+  claim succeeds == validity.is_valid(loaded.given)
+  claim if succeeds { plan.keeps_chains(result.shards, loaded.given.chains) }
+  claim if succeeds {
+    plan.plan_for(loaded.given, options.workers) returns usual
+      and priority.only_reorders(result, usual)
+      and if options.failed_first {
+        priority.is_failed_first(result, usual, loaded.given.chains, loaded.past.failures)
+      } else {
+        identical(result, usual)
+      }
+  }
+
+  planned = plan.plan_for(loaded.given, options.workers)
   if not options.failed_first { return planned }
 
+  prove every at, shard in planned.shards { shard.tests.all_distinct(test => test.name) } by {
+    plan.shard_has_no_repeats(planned.shards, at)
+  }
+
   priority.failed_first(planned, loaded.given.chains, loaded.past.failures)
+}
+
+pub proof fn failed_first_keeps_the_advice(loaded: Loaded, options: Options) {
+  claim if plan_to_run(loaded, options) returns ordered
+      and advice.advise(loaded.given, ordered) returns advised {
+    plan.plan_for(loaded.given, options.workers) returns usual
+      and advice.advise(loaded.given, usual) == advised
+  }
 }
 
 // Prints the message on standard error, with any control characters escaped, and returns the code.

@@ -1,7 +1,7 @@
 // The terms that a plan's claims are written in. None of this runs.
 part of plan
 
-spec fn times_run(shards: [Shard], name: Name) -> Int {
+pub spec fn times_run(shards: [Shard], name: Name) -> Int {
   shards.sum(shard => shard.tests.count(test => test.name == name))
 }
 
@@ -18,7 +18,7 @@ spec fn runs_before(shards: [Shard], first: Name, second: Name) -> Bool {
   }
 }
 
-spec fn keeps_chains(shards: [Shard], chains: [Chain]) -> Bool {
+pub spec fn keeps_chains(shards: [Shard], chains: [Chain]) -> Bool {
   every chain in chains {
     every at in 1..chain.size { runs_before(shards, chain[at - 1], chain[at]) }
   }

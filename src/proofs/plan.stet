@@ -1,7 +1,7 @@
 // Lemmas about plans.
 part of plan
 
-proof fn shard_has_no_repeats(shards: [Shard], number: Int) {
+pub proof fn shard_has_no_repeats(shards: [Shard], number: Int) {
   require 0 <= number < shards.size, every name: Name { times_run(shards, name) <= 1 }
   claim shards[number].tests.all_distinct(test => test.name)
 }
