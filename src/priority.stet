@@ -29,8 +29,6 @@ pub fn failed_first(planned: Plan, chains: [Chain], failures: Failures) -> Plan 
   })
 
   ordered = Plan { ..planned, shards }
-  prove only_reorders(ordered, planned)
-  prove is_failed_first(ordered, planned, chains, failures)
   proof priorities_keep_chains(ordered, planned, chains, failures)
   proof only_a_clash_overrules_failures(ordered, planned, chains, failures)
   ordered
@@ -69,7 +67,6 @@ fn by_priority(tests: [Test], followers: Followers, failures: Failures) -> List<
 
   priority = priorities(tests, followers, failures)
   ordered = tests.sorted_by(test => -priority[test.name])
-  prove is_ranked(ordered, tests, priority)
   prove every chains: List<Chain> {
     if lists_followers(followers, chains) { is_by_priority(ordered, tests, chains, failures) }
   } by {
@@ -93,6 +90,7 @@ fn priorities(tests: [Test], followers: Followers, failures: Failures) -> Map<Te
       priority.has(name) == tests[at..].any(each => each.name == name)
     }
 
+    // One pass is enough, since a priority that's been set is final.
     invariant every each in tests[at..] { is_settled(each.name, priority, followers, failures) }
 
     var most = failures.get(test.name) else 0

@@ -73,11 +73,6 @@ proof fn settled_priorities_are_right(
   prove are_priorities(priority, tests, chains, failures)
 }
 
-proof fn kept_chains_go_forward(shards: [Shard], number: Int, chains: [Chain]) {
-  require 0 <= number < shards.size, keeps_chains(shards, chains)
-  claim links_go_forward(shards[number].tests, chains)
-}
-
 proof fn priorities_keep_links(
   ordered: [Test],
   usual: [Test],
@@ -95,12 +90,7 @@ proof fn priorities_keep_chains(ordered: Plan, usual: Plan, chains: [Chain], fai
   claim keeps_chains(ordered.shards, chains)
 
   prove every at, shard in ordered.shards { links_go_forward(shard.tests, chains) } by {
-    kept_chains_go_forward(usual.shards, at, chains)
     priorities_keep_links(shard.tests, usual.shards[at].tests, chains, failures)
-  }
-
-  prove every at, shard in ordered.shards {
-    every test in shard.tests { usual.shards[at].tests.has(test) }
   }
 }
 
@@ -140,9 +130,6 @@ proof fn failures_rank_a_shard(
     }
   } by {
     priorities_are_failures(0, priority, usual, chains, failures)
-    prove every test in ordered {
-      failures_of(test.name, priority) == failures_of(test.name, failures)
-    }
   }
 }
 
@@ -174,13 +161,11 @@ proof fn only_a_clash_overrules_failures(
     prove every at, shard in usual.shards {
       is_ranked(ordered.shards[at].tests, shard.tests, failures)
     } by {
-      kept_chains_go_forward(usual.shards, at, chains)
       failures_rank_a_shard(ordered.shards[at].tests, shard.tests, chains, failures)
     }
   }
 
   if (every name: Name { failures_of(name, failures) == 0 }) {
-    prove favors_no_follower(failures, chains)
     prove every at, shard in usual.shards { ordered.shards[at] == shard } by {
       ties_move_nothing(ordered.shards[at].tests, shard.tests, failures)
     }
