@@ -738,3 +738,44 @@ test "--failed-first needs --reports, though its folder may have none" with scen
     expect ran.stderr.contains("--failed-first needs --reports")
   })
 }
+
+// The order on one worker. `failed` has, for each report, the tests that failed in it.
+fn order_on_one_worker(
+  names: [Name],
+  all_chains: List<input.Chain>,
+  failed: [List<Name>] = [],
+) -> Text {
+  var options = "-w 1 --shard 1"
+  for at, in_report in failed {
+    write_report("runs/{at}.xml", in_report.map(name => case_xml("A", name, "<failure/>")))
+  }
+
+  if not failed.is_empty() {
+    options.add(` --reports runs --report-name {name} --failed-first`)
+  }
+
+  given = Input { tests: names.map(name => input.Test { name }), chains: all_chains }
+  ran = run_command(options, input: json.encode(given))
+  expect ran.exit_code == 0
+  ran.stdout.lines().join(" ")
+}
+
+test "--failed-first runs no other test inside a chain" with scenarios {
+  with_tool(() => {
+    expect order_on_one_worker(["a-wipe", "create", "cancel"], [["create", "cancel"]], [["create"]])
+      == "create cancel a-wipe"
+  })
+}
+
+test "--failed-first ranks a chain by the most failures that one of its tests has" with scenarios {
+  logins: List<Name> = ["admin.login", "admin.purge", "guest.login", "guest.view", "about"]
+  both: List<input.Chain> = [["admin.login", "admin.purge"], ["guest.login", "guest.view"]]
+  with_tool(() => {
+    expect order_on_one_worker(logins, both, [["admin.login", "guest.login"]])
+      == "admin.login admin.purge guest.login guest.view about"
+    expect order_on_one_worker(logins + ["ads", "tax"], both, [
+      ["admin.login", "guest.login", "tax"],
+      ["admin.purge", "guest.login", "tax", "ads"],
+    ]) == "guest.login guest.view tax admin.login admin.purge ads about"
+  })
+}
