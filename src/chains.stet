@@ -200,6 +200,13 @@ pub spec fn keeps_links(places: [Place], names: [Name], chains: [Chain]) -> Bool
   }
 }
 
+// The two tests can't be parted without breaking a chain.
+pub spec fn are_joined(a: Name, b: Name, chains: [Chain]) -> Bool {
+  every side: List<Name> {
+    if splits_no_chain(side, chains) { side.has(a) == side.has(b) }
+  }
+}
+
 // Each chain has all of its tests in `side`, or none.
 pub spec fn splits_no_chain(side: [Name], chains: [Chain]) -> Bool {
   every chain in chains {

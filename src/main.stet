@@ -122,6 +122,12 @@ fn plan_text(loaded: Loaded, options: Options) -> Text {
 fn plan_to_run(loaded: Loaded, options: Options) -> Plan {
   claim succeeds == validity.is_valid(loaded.given)
   claim if succeeds { plan.keeps_chains(result.shards, loaded.given.chains) }
+
+  // With any options, no unrelated test runs among chained ones.
+  claim if succeeds {
+    every shard in result.shards { plan.keeps_blocks(shard.tests, loaded.given.chains) }
+  }
+
   claim if succeeds {
     plan.plan_for(loaded.given, options.workers) returns usual
       and priority.only_reorders(result, usual)

@@ -3,11 +3,11 @@
 // leave a worker idle.
 part rules, proofs/plan
 
-import ./chains { splits_no_chain }
+import ./chains { are_joined, is_link, splits_no_chain }
 import ./estimate
 import ./input { Chain, Fixture, Input, Name }
 import ./search
-import ./suite { Suite, Test, bundles_only_chains, is_needed, true_ms }
+import ./suite { Suite, Test, bundles_only_chains, is_needed, places_keep_chains, true_ms }
 import ./validity
 import ./workload { Workload, tests_of }
 
@@ -43,6 +43,9 @@ pub fn plan_for(given: Input, workers: Workers) -> Plan {
   }
 
   claim if succeeds { keeps_chains(result.shards, given.chains) }
+  claim if succeeds {
+    every shard in result.shards { keeps_blocks(shard.tests, given.chains) }
+  }
 
   // No worker is idle while another has tests that could be parted without breaking a chain.
   claim if succeeds and result.shards.any(shard => shard.tests.is_empty()) {
@@ -120,6 +123,10 @@ pub fn plan_for(given: Input, workers: Workers) -> Plan {
     bundle_cannot_be_parted(shard.tests, suite, given.chains)
   }
 
+  prove every shard in planned.shards { keeps_blocks(shard.tests, given.chains) } by {
+    bundles_are_blocks(shard.tests, suite, given.chains)
+  }
+
   prove every number: Size {
     if planned.bottleneck is some(names) and is_bundle(names, number, planned.predicted_ms, suite) {
       is_bottleneck(names, planned.predicted_ms, given)
@@ -163,12 +170,7 @@ fn Plan.new(suite: Suite, workers: Workers) -> Plan {
   claim keeps_places(result.shards),
     wastes_no_worker(result.shards),
     is_slowest_first(result.shards)
-  claim every shard in result.shards {
-    every test in shard.tests { suite.tests.has(test) }
-  }
-
-  claim every shard in result.shards { shard.predicted_ms == true_ms(shard.tests, suite.fixtures) }
-  claim every shard in result.shards { lists_its_fixtures(shard, suite.fixtures) }
+  claim every shard in result.shards { is_sound(shard, suite) }
   claim if result.bottleneck is some(names) {
     any number: Size { is_bundle(names, number, result.predicted_ms, suite) }
   }

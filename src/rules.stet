@@ -24,6 +24,17 @@ pub spec fn keeps_chains(shards: [Shard], chains: [Chain]) -> Bool {
   }
 }
 
+// Any test that runs between two neighbors in a chain is joined to them by chains.
+pub spec fn keeps_blocks(tests: [Test], chains: [Chain]) -> Bool {
+  every last in 0..tests.size {
+    every first in 0..last {
+      if is_link(tests[first].name, tests[last].name, chains) {
+        every at in first..last { are_joined(tests[first].name, tests[at].name, chains) }
+      }
+    }
+  }
+}
+
 spec fn is_as_given(test: Test, given: Input) -> Bool {
   any listed in given.tests {
     listed.name == test.name

@@ -83,6 +83,12 @@ proof fn bundle_cannot_be_parted(tests: [Test], suite: Suite, chains: [Chain]) {
   claim cannot_be_parted(tests.map(test => test.name), chains)
 }
 
+proof fn bundles_are_blocks(tests: [Test], suite: Suite, chains: [Chain]) {
+  require is_in_order(tests), every test in tests { suite.tests.has(test) }
+  require places_keep_chains(suite.tests, chains), bundles_only_chains(suite.tests, chains)
+  claim keeps_blocks(tests, chains)
+}
+
 proof fn only_one_bundle_is_unpartable(shard: Shard, suite: Suite) {
   require is_sound(shard, suite), shard.partable_ms() <= 0
   claim is_one_bundle(shard.tests)
