@@ -1,15 +1,12 @@
 # Notes
 
 ## Open questions about the spec
-- What should `--failed-first` do with a failed test that's chained after one with fewer failures?
-  Running it first would break rule 2, so that rule wins, and the tests before it move up with it.
-- May another test run between chained ones? Rule 2 allows it, so `--failed-first` does that rather
-  than keep a failed test waiting for the rest of a chain. If SPEC.md's "stay together" means back to
-  back, chained tests should move up as one block instead.
+None.
 
 ## Rules that must always hold
 1. Every test of mine runs exactly once, even a new one with no timings.
-2. Tests that I chained run on the same worker, in the order that I gave.
+2. Tests that I chained run on the same worker, in the order that I gave. With any options, no
+   unrelated test runs among them.
 3. A shard's predicted time is its tests' times, plus each fixture that they need, counted once.
 4. Shuffling my input never changes the plan, so each worker can work out the same one for itself.
 5. I get one shard for each worker, and the build's time is the slowest shard's.

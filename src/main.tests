@@ -717,7 +717,7 @@ test "--failed-first keeps the chains in order, and the advice that names them" 
     suite_json = `{"tests": [{"name": "A.a"}, {"name": "A.b"}, {"name": "A.c"}], `
       + `"chains": [["A.a", "A.c"], ["A.b", "A.c"]]}`
     options = "-w 2 --reports 1.xml --reports 2.xml --failed-first"
-    expect run_command("{options} --shard 1", input: suite_json).stdout == "A.b\nA.a\nA.c\n"
+    expect run_command("{options} --shard 1", input: suite_json).stdout == "A.a\nA.b\nA.c\n"
     expect run_command("{options} --json", input: suite_json).stdout
       .contains(`"bottleneck":["A.a","A.b","A.c"]`)
   })

@@ -47,6 +47,14 @@ pub fn plan_for(given: Input, workers: Workers) -> Plan {
     every shard in result.shards { keeps_blocks(shard.tests, given.chains) }
   }
 
+  // The tests of a shard have the same bundle just if chains join them.
+  claim if succeeds {
+    every shard in result.shards {
+      places_keep_chains(shard.tests, given.chains)
+        and bundles_only_chains(shard.tests, given.chains)
+    }
+  }
+
   // No worker is idle while another has tests that could be parted without breaking a chain.
   claim if succeeds and result.shards.any(shard => shard.tests.is_empty()) {
     every shard in result.shards {

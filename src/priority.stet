@@ -1,118 +1,81 @@
-// Moves the tests that failed to the front of their shards, as far as the chains allow.
+// Moves the tests that failed to the front of their shards, each with the rest of its bundle.
 part proofs/priority
 
-import ./chains { is_link }
+import ./chains { are_joined, is_link }
 import ./history { Failures, failures_of }
 import ./input { Chain, Name }
-import ./plan { Plan, Shard, keeps_chains }
-import ./suite { Test }
+import ./plan { Plan, Shard, keeps_blocks, keeps_chains }
+import ./suite { Test, bundles_only_chains, places_keep_chains }
 
-// For each test that has any, the tests that come straight after it in a chain.
-type Followers = Map<Name, List<Name>>
-
+// Only the claims read `chains`. The tests' places already say which of them are joined.
 pub fn failed_first(planned: Plan, chains: [Chain], failures: Failures) -> Plan {
-  proved require every shard in planned.shards { shard.tests.all_distinct(test => test.name) }
+  proved require every shard in planned.shards { is_placed_by(chains, shard.tests) }
   proved require keeps_chains(planned.shards, chains)
   claim only_reorders(result, planned), keeps_chains(result.shards, chains)
+  claim every shard in result.shards { keeps_blocks(shard.tests, chains) }
   claim is_failed_first(result, planned, chains, failures)
 
-  // Unless a test is chained after one with fewer failures, the failures alone decide.
-  claim if favors_no_follower(failures, chains) {
+  // Unless a test is chained to one that failed more or less often, the failures alone decide.
+  claim if chained_tests_tie(failures, chains) {
     every at, shard in planned.shards { is_ranked(result.shards[at].tests, shard.tests, failures) }
   }
 
   claim if (every name: Name { failures_of(name, failures) == 0 }) { result == planned }
 
-  followers = followers_in(chains)
-  shards = planned.shards.map(shard => {
-    Shard { ..shard, tests: by_priority(shard.tests, followers, failures) }
-  })
-
+  shards = planned.shards.map(shard => Shard { ..shard, tests: by_priority(shard.tests, failures) })
   ordered = Plan { ..planned, shards }
+  prove is_failed_first(ordered, planned, chains, failures)
   proof priorities_keep_chains(ordered, planned, chains, failures)
   proof only_a_clash_overrules_failures(ordered, planned, chains, failures)
   ordered
 }
 
-fn followers_in(chains: [Chain]) -> Followers {
-  claim lists_followers(result, chains)
-
-  var followers: Followers = Map()
-  for done, chain in chains {
-    invariant lists_followers(followers, chains[..done])
-
-    for at in 1..chain.size {
-      invariant every a: Name {
-        every b: Name {
-          is_follower(a, b, followers)
-            == (is_link(a, b, chains[..done])
-              or any k in 1..at { chain[k - 1] == a and chain[k] == b })
-        }
-      }
-
-      followers.get_or_insert(chain[at - 1], []).push(chain[at])
-    }
-  }
-
-  followers
-}
-
-// No test has a lower priority than its followers, and the sort is stable, so chains stay in order.
-fn by_priority(tests: [Test], followers: Followers, failures: Failures) -> List<Test> {
-  proved require tests.all_distinct(test => test.name)
+// A bundle's tests have one priority, and the sort is stable, so they move as a block.
+fn by_priority(tests: [Test], failures: Failures) -> List<Test> {
   claim is_permutation(result, tests)
   claim every chains: List<Chain> {
-    if lists_followers(followers, chains) { is_by_priority(result, tests, chains, failures) }
+    if is_placed_by(chains, tests) { is_by_priority(result, tests, chains, failures) }
   }
 
-  priority = priorities(tests, followers, failures)
+  priority = priorities(tests, failures)
   ordered = tests.sorted_by(test => -priority[test.name])
   prove every chains: List<Chain> {
-    if lists_followers(followers, chains) { is_by_priority(ordered, tests, chains, failures) }
+    if is_placed_by(chains, tests) { is_by_priority(ordered, tests, chains, failures) }
   } by {
-    settled_priorities_are_right(ordered, tests, priority, followers, chains, failures)
+    prove are_priorities(priority, tests, chains, failures)
+    prove is_ranked(ordered, tests, priority)
   }
 
   ordered
 }
 
-// A test's priority is the most failures that it has, or that any test that waits for it has.
-fn priorities(tests: [Test], followers: Followers, failures: Failures) -> Map<Text, Int> {
-  proved require tests.all_distinct(test => test.name)
-  claim every name: Text { result.has(name) == tests.any(test => test.name == name) }
-  claim every test in tests { is_settled(test.name, result, followers, failures) }
-
-  var priority = Map<Text, Int>()
-
-  // A test's followers run later on its shard, so going backward reaches them first.
-  for at, test in reverse tests {
-    invariant every name: Text {
-      priority.has(name) == tests[at..].any(each => each.name == name)
-    }
-
-    // One pass is enough, since a priority that's been set is final.
-    invariant every each in tests[at..] { is_settled(each.name, priority, followers, failures) }
-
-    var most = failures.get(test.name) else 0
-    next = followers.get(test.name) else []
-    for done, follower in next {
-      invariant is_most(most, test.name, next[..done], priority, failures)
-
-      most = max(most, priority[follower])
-    }
-
-    spec before = priority
-    prove not priority.has(test.name)
-    priority[test.name] = most
-    prove is_settled(test.name, priority, followers, failures)
-    prove every each in tests[at + 1..] {
-      is_settled(each.name, priority, followers, failures)
-    } by {
-      stays_settled(each.name, before, priority, followers, failures)
+// A test's priority is the most failures that any one test of its bundle has.
+fn priorities(tests: [Test], failures: Failures) -> Map<Text, Int> {
+  claim every test in tests { result.has(test.name) }
+  claim if tests.all_distinct(test => test.name) {
+    every test in tests {
+      is_most(result[test.name], test.place.bundle, tests, failures)
     }
   }
 
-  priority
+  var most = Map<Size, Int>()
+  for done, test in tests {
+    invariant every each in tests[..done] { most.has(each.place.bundle) }
+    invariant every bundle, count in most { is_most(count, bundle, tests[..done], failures) }
+
+    own = failures.get(test.name) else 0
+    most[test.place.bundle] = max(own, most.get(test.place.bundle) else own)
+  }
+
+  Map.of(tests, test => (Text(test.name), most[test.place.bundle]))
+}
+
+// A shard's tests, as planning a suite with these chains leaves them.
+spec fn is_placed_by(chains: [Chain], tests: [Test]) -> Bool {
+  tests.all_distinct(test => test.name)
+    and places_keep_chains(tests, chains)
+    and bundles_only_chains(tests, chains)
+    and keeps_blocks(tests, chains)
 }
 
 // The plans differ in nothing but the order of each shard's tests.
@@ -149,7 +112,8 @@ spec fn is_by_priority(
   }
 }
 
-// Each is the highest of the test's own failures and its followers' priorities.
+// Each is the most failures that any one test in its block has: chained tests have the same
+// priority, which is no less than their own failures, and is the failures of a test that's joined.
 spec fn are_priorities(
   priority: Failures,
   tests: [Test],
@@ -157,25 +121,15 @@ spec fn are_priorities(
   failures: Failures,
 ) -> Bool {
   every test in tests {
-    is_priority(failures_of(test.name, priority), test.name, priority, tests, chains, failures)
+    own = failures_of(test.name, priority)
+    own >= failures_of(test.name, failures)
+      and (every next in tests {
+        if is_link(test.name, next.name, chains) { own == failures_of(next.name, priority) }
+      })
+      and any other in tests {
+        are_joined(test.name, other.name, chains) and own == failures_of(other.name, failures)
+      }
   }
-}
-
-spec fn is_priority(
-  own: Int,
-  name: Name,
-  priority: Failures,
-  tests: [Test],
-  chains: [Chain],
-  failures: Failures,
-) -> Bool {
-  own >= failures_of(name, failures)
-    and (every next in tests {
-      if is_link(name, next.name, chains) { own >= failures_of(next.name, priority) }
-    })
-    and (own == failures_of(name, failures) or any next in tests {
-      is_link(name, next.name, chains) and own == failures_of(next.name, priority)
-    })
 }
 
 // The highest counts come first, and ties are in their usual order.
@@ -188,10 +142,10 @@ spec fn is_ranked(ordered: [Test], usual: [Test], counts: Failures) -> Bool {
   }
 }
 
-spec fn favors_no_follower(failures: Failures, chains: [Chain]) -> Bool {
-  every chain in chains {
-    every at in 1..chain.size {
-      failures_of(chain[at - 1], failures) >= failures_of(chain[at], failures)
+spec fn chained_tests_tie(failures: Failures, chains: [Chain]) -> Bool {
+  every a: Name {
+    every b: Name {
+      if are_joined(a, b, chains) { failures_of(a, failures) == failures_of(b, failures) }
     }
   }
 }

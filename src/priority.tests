@@ -1,7 +1,7 @@
 import random
 import ./input { Input }
 import ./samples { HandCount }
-import ./suites { SampleInput }
+import ./suites { SampleInput, model_groups }
 
 fn letters(word: Str) -> List<Name> { word.char_list().map(letter => Name("{letter}")) }
 
@@ -27,35 +27,25 @@ test "the most failures come first, and ties and the rest keep their order" {
 test "a failed test brings along the tests that it waits for" {
   expect order_of(["edc"], failed: "c") == "edcab"
   expect order_of(["edc"], failed: "cccbbe") == "edcba"
-  expect order_of(["ed", "dc", "eb"], failed: "c") == "edcab"
+  expect order_of(["ed", "dc", "eb"], failed: "c") == "ebdca"
 }
 
-test "a failed test leaves behind the tests that it doesn't wait for" {
-  expect order_of(["bcd"], failed: "be") == "beacd"
-  expect order_of(["bcd"], failed: "ce") == "bcead"
-  expect order_of(["ac", "bc"], failed: "b") == "bacde"
+test "a failed test brings along the rest of its block, which keeps its order" {
+  expect order_of(["bcd"], failed: "be") == "bcdea"
+  expect order_of(["bcd"], failed: "ce") == "bcdea"
+  expect order_of(["ac", "bc"], failed: "b") == "abcde"
 }
 
-// The test itself, and all that can't run until it has.
-fn model_waiting_for(name: Name, chains: [Chain]) -> List<Name> {
-  var found: List<Name> = [name]
-  for chain in chains {
-    if chain.find(name) is some(at) and chain.get(at + 1) is some(next) {
-      found.append(model_waiting_for(next, chains))
-    }
-  }
+test "a block's failures aren't added up" { expect order_of(["bcd"], failed: "bcdee") == "ebcda" }
 
-  found
-}
-
-// Takes what the tests with 3 failures need, then what those with 2 need, and so on.
-fn model_order(tests: [Test], chains: [Chain], failures: Failures) -> List<Test> {
+// Takes the blocks that have a test with 3 failures, then those that have one with 2, and so on.
+fn model_order(tests: [Test], given: Input, failures: Failures) -> List<Test> {
+  groups = model_groups(given)
   var ordered = List<Test>()
   for count in [3, 2, 1, 0] {
     for test in tests {
-      if model_waiting_for(test.name, chains).any(name => (failures.get(name) else 0) == count) {
-        ordered.push_unique(test)
-      }
+      block = groups.first_where(group => group.has(test.name)) else never
+      if block.any(name => (failures.get(name) else 0) == count) { ordered.push_unique(test) }
     }
   }
 
@@ -75,9 +65,7 @@ test "only the order changes, to that of a plain model, and the chains are kept"
 
   var expected = plan.plan_for(given, workers)
   ordered = failed_first(expected, given.chains, failures)
-  for edit shard in expected.shards {
-    shard.tests = model_order(shard.tests, given.chains, failures)
-  }
+  for edit shard in expected.shards { shard.tests = model_order(shard.tests, given, failures) }
 
   expect ordered == expected
   for chain in given.chains {

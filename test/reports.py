@@ -54,8 +54,7 @@ def failed_first(plan_json, suite, failures):
     """The plan with its failed tests first. These suites' chains don't overlap."""
     priority = dict(failures)
     for chain in suite["chains"]:
-        for at in reversed(range(1, len(chain))):
-            priority[chain[at - 1]] = max(priority[chain[at - 1]], priority[chain[at]])
+        priority.update(dict.fromkeys(chain, max(failures[name] for name in chain)))
     plan = json.loads(plan_json)
     for shard in plan["shards"]:
         shard["tests"].sort(key=lambda test: -priority[test["name"]])
