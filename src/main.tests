@@ -779,3 +779,32 @@ test "--failed-first ranks a chain by the most failures that one of its tests ha
     ]) == "guest.login guest.view tax admin.login admin.purge ads about"
   })
 }
+
+test "chains that share a test run one after the other" with scenarios {
+  names: List<Name> = ["view", "seed", "purge", "login_guest", "login_admin"]
+  both: List<input.Chain> = [["seed", "login_admin", "purge"], ["seed", "login_guest", "view"]]
+  with_tool(() => {
+    expect order_on_one_worker(names, both) == "seed login_admin purge login_guest view"
+    expect order_on_one_worker(names + ["about", "tax"], both, [["view"]])
+      == "seed login_admin purge login_guest view about tax"
+
+    tests = names.map(name => input.Test { name, timings_ms: [1000] })
+    about = input.Test { name: "about", timings_ms: [500] }
+    given = Input { tests: tests + [about], chains: both.reversed() }
+    block: List<Name> = ["seed", "login_admin", "purge", "login_guest", "view"]
+    expect printed_plan(2, given) == PrintedPlan {
+      predicted_ms: 5000,
+      another_worker: PrintedAdvice { helps: false, saves_ms: 0, bottleneck: block },
+      shards: [expected_shard(1, block, given), expected_shard(2, ["about"], given)],
+    }
+  })
+}
+
+test "where a chain ends or has to wait, the first ready test by name is next" with scenarios {
+  with_tool(() => {
+    expect order_on_one_worker(
+      ["a", "b", "c", "d", "w", "x", "y", "z"],
+      [["z", "b", "y", "a"], ["z", "c", "x", "a"], ["b", "d"]],
+    ) == "z b d c x y a w"
+  })
+}
