@@ -172,6 +172,14 @@ pub spec fn is_link(first: Name, second: Name, chains: [Chain]) -> Bool {
   }
 }
 
+// They're neighbors in a chain, and no chain gives `first` a different next test or `second` a
+// different previous one.
+pub spec fn is_only_link(first: Name, second: Name, chains: [Chain]) -> Bool {
+  is_link(first, second, chains) and every chain in chains {
+    every at in 1..chain.size { (chain[at - 1] == first) == (chain[at] == second) }
+  }
+}
+
 pub spec fn are_listed(chains: [Chain], names: [Name]) -> Bool {
   every chain in chains {
     every name in chain { names.has(name) }

@@ -123,7 +123,7 @@ fn plan_to_run(loaded: Loaded, options: Options) -> Plan {
   claim succeeds == validity.is_valid(loaded.given)
   claim if succeeds { plan.keeps_chains(result.shards, loaded.given.chains) }
 
-  // With any options, no unrelated test runs among chained ones.
+  // With any options, no unrelated test runs among chained ones, and none is needlessly between.
   claim if succeeds {
     every shard in result.shards { plan.keeps_blocks(shard.tests, loaded.given.chains) }
   }

@@ -3,7 +3,7 @@
 // leave a worker idle.
 part rules, proofs/plan
 
-import ./chains { are_joined, is_link, splits_no_chain }
+import ./chains { are_joined, is_link, is_only_link, splits_no_chain }
 import ./estimate
 import ./input { Chain, Fixture, Input, Name }
 import ./search

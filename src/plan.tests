@@ -133,6 +133,37 @@ test "a shard runs its tests by name, with chained ones as a block at the first 
   }
 }
 
+fn comes_just_before(name: Name, all_chains: [Chain]) -> List<Name> {
+  all_chains.filter_map(chain => chain.get((try chain.find(name)) - 1))
+}
+
+// README.md's rule, a test at a time. `block` is sorted by name.
+fn model_block_order(block: [Name], all_chains: [Chain]) -> List<Name> {
+  var ran = List<Name>()
+  while ran.size < block.size {
+    ready = block.filter(name => {
+      not ran.has(name) and comes_just_before(name, all_chains).all(earlier => ran.has(earlier))
+    })
+
+    following = ready.filter(name => {
+      ran.last() is some(last) and comes_just_before(name, all_chains).has(last)
+    })
+
+    ran.push(if following.is_empty() { ready[0] } else { following[0] })
+  }
+
+  ran
+}
+
+test "each block runs in the order of a plain model" (seed: u64) {
+  var rng = random.new(seed), names = List.filled_by(12, at => Name("{at}"))
+  rng.shuffle(edit names)
+  all_chains: List<Chain> = List.filled_by(rng.below(8), _ => names.filter(_ => rng.below(4) == 0))
+  given = Input { tests: names.map(name => input.Test { name }), chains: all_chains }
+  expect plan_for(given, 1).shards[0].names()
+    == model_groups(given).flat_map(block => model_block_order(block, all_chains))
+}
+
 test "a chain of one test or of none, or a fixture that's listed again, changes no shard" (
   sample: SampleInput,
   workers: HandCount,

@@ -24,12 +24,14 @@ pub spec fn keeps_chains(shards: [Shard], chains: [Chain]) -> Bool {
   }
 }
 
-// Any test that runs between two neighbors in a chain is joined to them by chains.
+// Two neighbors in a chain run back to back, unless another chain gives the first a different next
+// test or the second a different previous one. Even then, chains join any test between to them.
 pub spec fn keeps_blocks(tests: [Test], chains: [Chain]) -> Bool {
   every last in 0..tests.size {
     every first in 0..last {
       if is_link(tests[first].name, tests[last].name, chains) {
-        every at in first..last { are_joined(tests[first].name, tests[at].name, chains) }
+        (last == first + 1 or not is_only_link(tests[first].name, tests[last].name, chains))
+          and every at in first..last { are_joined(tests[first].name, tests[at].name, chains) }
       }
     }
   }
