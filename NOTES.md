@@ -6,7 +6,8 @@ None.
 ## Rules that must always hold
 1. Every test of mine runs exactly once, even a new one with no timings.
 2. Tests that I chained run on the same worker, in the order that I gave. With any options, no
-   unrelated test runs among them.
+   unrelated test runs among them. Neighbors in a chain run back to back, unless another chain gives
+   the first a different next test or the second a different previous one.
 3. A shard's predicted time is its tests' times, plus each fixture that they need, counted once.
 4. Shuffling my input never changes the plan, so each worker can work out the same one for itself.
 5. I get one shard for each worker, and the build's time is the slowest shard's.

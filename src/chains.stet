@@ -29,6 +29,14 @@ pub fn place_tests(names: [Name], chains: [Chain]) -> List<Place> {
   proved require names.all_distinct(name => name)
   claim if succeeds { result.size == names.size and are_listed(chains, names) }
   claim if succeeds { keeps_links(result, names, chains) }
+  claim if succeeds { result.all_distinct(place => place.turn) }
+  claim if succeeds {
+    every a in 0..names.size {
+      every b in 0..names.size {
+        if is_only_link(names[a], names[b], chains) { result[b].turn == result[a].turn + 1 }
+      }
+    }
+  }
 
   // Tests are only bundled if chains join them.
   claim if succeeds {
@@ -48,6 +56,12 @@ pub fn place_tests(names: [Name], chains: [Chain]) -> List<Place> {
   waits_for = waiting_lists(names, chains)
   turn_of = turns.assign(waits_for) catch turns.Circle { tests } {
     fail Problem.circle(tests.reversed().map(test => names[test]))
+  }
+
+  prove every a in 0..names.size {
+    every b in 0..names.size {
+      if is_only_link(names[a], names[b], chains) { turns.is_only_wait(a, b, waits_for) }
+    }
   }
 
   bundle_of = number_bundles(waits_for)

@@ -7,7 +7,9 @@ import ./chains { are_joined, is_link, is_only_link, splits_no_chain }
 import ./estimate
 import ./input { Chain, Fixture, Input, Name }
 import ./search
-import ./suite { Suite, Test, bundles_only_chains, is_needed, places_keep_chains, true_ms }
+import ./suite {
+  Suite, Test, bundles_only_chains, is_needed, places_keep_chains, places_keep_neighbors, true_ms,
+}
 import ./validity
 import ./workload { Workload, tests_of }
 
@@ -131,7 +133,9 @@ pub fn plan_for(given: Input, workers: Workers) -> Plan {
     bundle_cannot_be_parted(shard.tests, suite, given.chains)
   }
 
-  prove every shard in planned.shards { keeps_blocks(shard.tests, given.chains) } by {
+  prove places_keep_neighbors(suite.tests, given.chains)
+  prove every at, shard in planned.shards { keeps_blocks(shard.tests, given.chains) } by {
+    shard_has_no_repeats(planned.shards, at)
     bundles_are_blocks(shard.tests, suite, given.chains)
   }
 

@@ -48,6 +48,7 @@ pub fn Suite.new(given: Input) -> Suite {
   }
 
   claim if succeeds { places_keep_chains(result.tests, given.chains) }
+  claim if succeeds { places_keep_neighbors(result.tests, given.chains) }
   claim if succeeds { bundles_only_chains(result.tests, given.chains) }
   claim succeeds == validity.is_valid(given)
 
@@ -101,6 +102,15 @@ pub spec fn places_keep_chains(tests: [Test], all_chains: [Chain]) -> Bool {
           if a.name == chain[at - 1] and b.name == chain[at] { a.place.is_before(b.place) }
         }
       }
+    }
+  }
+}
+
+// No test has a turn between those of two neighbors that no other chain draws apart.
+pub spec fn places_keep_neighbors(tests: [Test], all_chains: [Chain]) -> Bool {
+  tests.all_distinct(test => test.place.turn) and every a in tests {
+    every b in tests {
+      if chains.is_only_link(a.name, b.name, all_chains) { b.place.turn == a.place.turn + 1 }
     }
   }
 }

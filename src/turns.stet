@@ -1,10 +1,8 @@
 // Puts numbered tests in an order that lets each run after those that it waits for.
-// graph's toposort does the same, but doesn't claim that it only fails if there's a circle.
+part proofs/turns
 
 // Each of these waits for the next, and the last is the first again.
 pub data Circle { tests: List<Size> }
-
-type Progress = unseen | on_path(depth: Size) | done(turn: Size)
 
 // Returns each test's turn. `waits_for` lists, for each test, those that have to run before it.
 pub fn assign(waits_for: [List<Size>]) -> List<Size> {
@@ -17,59 +15,218 @@ pub fn assign(waits_for: [List<Size>]) -> List<Size> {
     }
   }
 
-  claim if fails Circle { tests } {
-    tests.size >= 2 and tests[0] == tests[tests.size - 1] and is_path(tests, waits_for)
-  }
-
-  var progress = List.filled(waits_for.size, Progress.unseen), next_turn = 0
-
-  // How many of a test's waits are known to be over.
-  var met = List<Size>.filled(waits_for.size, 0)
-  for start in 0..waits_for.size {
-    invariant is_sound(progress, met, next_turn, waits_for)
-    invariant next_turn == progress.count(each => each is :done(_))
-    invariant every each in 0..met.size { met[each] <= waits_for[each].size }
-    invariant every test in 0..start { progress[test] is :done(_) }
-
-    if progress[start] is :done(_) { continue }
-    var path: List<Size> = [start]
-    progress[start] = :on_path(0)
-    while path.last() is some(test) {
-      // Each round enters a test, meets one of its waits or finishes it.
-      decreases (
-        progress.count(each => each is :unseen),
-        waits_for.sum(each => each.size) - met.sum(),
-        path.size,
-      )
-      invariant next_turn == progress.count(each => each is :done(_))
-      invariant is_path(path, waits_for)
-      invariant every depth, each in path { progress[each] == :on_path(depth) }
-      invariant every each, state in progress {
-        if state is :on_path(depth) { path.get(depth) == each }
-      }
-
-      invariant every each in 0..start { progress[each] is :done(_) }
-      invariant progress[start] is not :unseen
-
-      earlier = waits_for[test].get(met[test]) else {
-        progress[test] = :done(next_turn)
-        next_turn += 1
-        path.truncate(path.size - 1)
-        continue
-      }
-
-      match progress[earlier] {
-        :done(_) => met[test] += 1
-        :on_path(depth) => fail Circle { tests: path[depth..] + [earlier] }
-        :unseen => {
-          progress[earlier] = :on_path(path.size)
-          path.push(earlier)
-        }
+  claim if succeeds { result.all_distinct(turn => turn) }
+  claim if succeeds {
+    every a in 0..result.size {
+      every b in 0..result.size {
+        if is_only_wait(a, b, waits_for) { result[b] == result[a] + 1 }
       }
     }
   }
 
-  progress.map(each => if each is :done(turn) { turn } else { never })
+  claim if fails Circle { tests } { is_circle(tests, waits_for) }
+
+  turn_of = take_turns(waits_for)
+  if turn_of.find_where(turn => turn is none) is some(stuck) {
+    fail Circle { tests: circle_behind(stuck, turn_of, waits_for) }
+  }
+
+  turn_of.map(turn => turn else never)
+}
+
+// A test is ready once all that it waits for have run. Next comes the lowest ready test that waited
+// for the last one or, failing that, the lowest of all. So tests that no waits join can't change
+// each other's order. A test that's in a circle, or waits for one, gets no turn.
+fn take_turns(waits_for: [List<Size>]) -> List<Size?> {
+  proved require is_in_range(waits_for)
+  claim never panics
+  claim terminates
+  claim is_sound(result, waits_for), is_stuck(result, waits_for)
+  claim follows_only_waits(result, waits_for)
+
+  followers = followers_in(waits_for)
+  var turn_of = List<Size?>.filled(waits_for.size, none), next_turn = 0
+
+  // How many of a test's waits are known to be over.
+  var met = List<Size>.filled(waits_for.size, 0)
+  var ready = Heap<Size>(), following: Size? = none
+  everything = List.filled_by(waits_for.size, test => Size(test))
+  prove every test: Size { everything.has(test) == (test < waits_for.size) } by {
+    prove if test < waits_for.size { everything[test] == test }
+  }
+
+  push_all(edit ready, ready_among(everything, turn_of, waits_for, edit met))
+  loop {
+    decreases (turn_of.count(turn => turn is none), ready.size)
+    invariant is_sound(turn_of, waits_for), counts_waits_met(met, turn_of, waits_for)
+    invariant next_turn == turn_of.count(turn => turn is not none)
+    invariant every turn in turn_of {
+      if turn is some(taken) { taken < next_turn }
+    }
+
+    invariant every each in ready.items() { is_ready(each, turn_of, waits_for) }
+    invariant every each in 0..turn_of.size {
+      if is_ready(each, turn_of, waits_for) and turn_of[each] is none { ready.items().has(each) }
+    }
+
+    invariant if following is some(each) {
+      is_ready(each, turn_of, waits_for) and turn_of[each] is none
+    }
+
+    invariant every a in 0..turn_of.size {
+      every b in 0..turn_of.size {
+        if is_only_wait(a, b, waits_for) and turn_of[a] is some(turn) {
+          turn_of[b] == turn + 1 or (next_turn == turn + 1 and following == b)
+        }
+      }
+    }
+
+    test = following else ready.pop(is_lower) else break
+    prove is_ready(test, turn_of, waits_for)
+
+    // A test that followed another straight away was left in the heap.
+    if turn_of[test] is not none { continue }
+
+    prove every each in followers[test] { turn_of[each] is none }
+    prove every each in 0..turn_of.size {
+      if each != test and is_ready(each, turn_of, waits_for) and turn_of[each] is none {
+        ready.items().has(each)
+      }
+    }
+
+    spec before = turn_of
+    turn_of[test] = next_turn
+    next_turn += 1
+    freed = ready_among(followers[test], turn_of, waits_for, edit met)
+    prove every each in 0..turn_of.size {
+      is_ready(each, turn_of, waits_for) == (is_ready(each, before, waits_for) or freed.has(each))
+    }
+
+    following = freed.min()
+    prove if following is some(each) { freed.has(each) and followers[test].has(each) }
+    prove every b in 0..turn_of.size {
+      if is_only_wait(test, b, waits_for) { following == b }
+    } by {
+      if is_only_wait(test, b, waits_for) {
+        prove waits_for[b][0] == test
+        prove freed.has(b)
+        prove every each in freed { each == b }
+      }
+    }
+
+    push_all(edit ready, freed)
+  }
+
+  turn_of
+}
+
+fn is_lower(a: Size, b: Size) -> Bool { a < b }
+
+fn push_all(edit ready: Heap<Size>, tests: [Size]) {
+  claim every test: Size {
+    ready.items().has(test) == ((old ready).items().has(test) or tests.has(test))
+  }
+
+  for done, test in tests {
+    invariant every each: Size {
+      ready.items().has(each) == ((old ready).items().has(each) or tests[..done].has(each))
+    }
+
+    ready.push(test, is_lower)
+  }
+}
+
+// For each test, those that wait for it.
+fn followers_in(waits_for: [List<Size>]) -> List<List<Size>> {
+  proved require is_in_range(waits_for)
+  claim result.size == waits_for.size, is_in_range(result)
+  claim every a in 0..result.size {
+    every b in 0..result.size { result[a].has(b) == waits_for[b].has(a) }
+  }
+
+  var followers = List.filled(waits_for.size, List<Size>())
+  for test, earlier_tests in waits_for {
+    invariant followers.size == waits_for.size, is_in_range(followers)
+    invariant every a in 0..followers.size {
+      every b in 0..followers.size { followers[a].has(b) == (b < test and waits_for[b].has(a)) }
+    }
+
+    for done, earlier in earlier_tests {
+      invariant followers.size == waits_for.size, is_in_range(followers)
+      invariant every a in 0..followers.size {
+        every b in 0..followers.size {
+          followers[a].has(b)
+            == ((b < test and waits_for[b].has(a)) or (b == test and earlier_tests[..done].has(a)))
+        }
+      }
+
+      followers[earlier].push(test)
+    }
+  }
+
+  followers
+}
+
+// Those of `tests` that are ready. With `met`, a wait that's over isn't looked at again.
+fn ready_among(
+  tests: [Size],
+  turn_of: [Size?],
+  waits_for: [List<Size>],
+  edit met: List<Size>,
+) -> List<Size> {
+  proved require is_in_range(waits_for), counts_waits_met(met, turn_of, waits_for)
+  proved require every test in tests { test < waits_for.size }
+  claim never panics
+  claim terminates
+  claim counts_waits_met(met, turn_of, waits_for)
+  claim every test: Size {
+    result.has(test) == (tests.has(test) and is_ready(test, turn_of, waits_for))
+  }
+
+  var found = List<Size>()
+  for done, test in tests {
+    invariant counts_waits_met(met, turn_of, waits_for), found.size <= done
+    invariant every each: Size {
+      found.has(each) == (tests[..done].has(each) and is_ready(each, turn_of, waits_for))
+    }
+
+    while waits_for[test].get(met[test]) is some(earlier) and turn_of[earlier] is not none {
+      decreases waits_for[test].size - met[test]
+      invariant counts_waits_met(met, turn_of, waits_for)
+
+      met[test] += 1
+    }
+
+    if met[test] == waits_for[test].size { found.push(test) }
+  }
+
+  found
+}
+
+// A test with no turn waits for another with none, so going from each to the next leads to a
+// circle.
+fn circle_behind(stuck: Size, turn_of: [Size?], waits_for: [List<Size>]) -> List<Size> {
+  proved require is_in_range(waits_for), is_stuck(turn_of, waits_for)
+  proved require stuck < turn_of.size and turn_of[stuck] is none
+  claim never panics
+  claim terminates
+  claim is_circle(result, waits_for)
+
+  var path = List<Size>(), depth_of = List<Size?>.filled(waits_for.size, none), test = stuck
+  loop {
+    decreases depth_of.count(depth => depth is none)
+    invariant depth_of.size == waits_for.size, test < turn_of.size and turn_of[test] is none
+    invariant path.size == depth_of.count(depth => depth is not none)
+    invariant is_path(path + [test], waits_for)
+    invariant every each, depth in depth_of {
+      if depth is some(at) { path.get(at) == each }
+    }
+
+    if depth_of[test] is some(depth) { return path[depth..] + [test] }
+    depth_of[test] = path.size
+    path.push(test)
+    test = waits_for[test].first_where(earlier => turn_of[earlier] is none) else never
+  }
 }
 
 pub spec fn is_in_range(waits_for: [List<Size>]) -> Bool {
@@ -78,28 +235,20 @@ pub spec fn is_in_range(waits_for: [List<Size>]) -> Bool {
   }
 }
 
+pub spec fn is_circle(tests: [Size], waits_for: [List<Size>]) -> Bool {
+  tests.size >= 2 and tests[0] == tests[tests.size - 1] and is_path(tests, waits_for)
+}
+
 pub spec fn is_path(tests: [Size], waits_for: [List<Size>]) -> Bool {
   (every test in tests { test < waits_for.size })
     and every at in 1..tests.size { waits_for[tests[at - 1]].has(tests[at]) }
 }
 
-// The waits that are counted as met are over, and a test's turn is after those that it waits for.
-spec fn is_sound(
-  progress: [Progress],
-  met: [Size],
-  next_turn: Int,
-  waits_for: [List<Size>],
-) -> Bool {
-  progress.size == waits_for.size
-    and met.size == waits_for.size
+// `second` waits for `first` alone, and no other test waits for `first`.
+pub spec fn is_only_wait(first: Int, second: Int, waits_for: [List<Size>]) -> Bool {
+  0 <= second < waits_for.size
+    and waits_for[second].size > 0
     and every test, earlier_tests in waits_for {
-      (every at, earlier in earlier_tests {
-        if at < met[test] { progress.get(earlier) is some(:done(_)) }
-      })
-        and if progress[test] is :done(turn) {
-          turn < next_turn and every earlier in earlier_tests {
-            progress.get(earlier) is some(:done(before)) and before < turn
-          }
-        }
+      every earlier in earlier_tests { (earlier == first) == (test == second) }
     }
 }

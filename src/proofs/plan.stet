@@ -86,6 +86,7 @@ proof fn bundle_cannot_be_parted(tests: [Test], suite: Suite, chains: [Chain]) {
 proof fn bundles_are_blocks(tests: [Test], suite: Suite, chains: [Chain]) {
   require is_in_order(tests), every test in tests { suite.tests.has(test) }
   require places_keep_chains(suite.tests, chains), bundles_only_chains(suite.tests, chains)
+  require places_keep_neighbors(suite.tests, chains), tests.all_distinct(test => test.name)
   claim keeps_blocks(tests, chains)
 }
 
