@@ -1,6 +1,7 @@
 #!/usr/bin/env python3
 """Tries links in folders of reports on a real disk, where the runtime may add messages of its own."""
 import os
+import random
 import subprocess
 import tempfile
 from pathlib import Path
@@ -48,3 +49,62 @@ expect(run("recent"), refusal("recent/41"))
 expect(run("out"), refusal("out/r.xml"))
 expect(run("recent/41"), plan(1))
 expect(run("out/r.xml"), plan(1))
+
+# Naming the target too, or the link, doesn't excuse the link.
+for other in ["builds", "recent/41", "."]:
+    expect(run(other, "recent"), refusal("recent/41"))
+    expect(run("recent", other), refusal("recent/41"))
+
+start_afresh("runs/1/r.xml", "runs/2/r.xml")
+link("runs/1/next.xml", "../2/r.xml")
+expect(run("runs"), plan(2))
+expect(run("runs", "runs/1"), refusal("runs/1/next.xml"))
+
+# A full path stays inside if it starts with the folder's.
+for target, expected in [("{}/runs/1/r.xml", plan(1)), ("/{}/.//runs/1/../1/r.xml", plan(1)),
+                         ("{}/runs/../runs/1/r.xml", refusal("runs/l.xml")), ("/", refusal("runs/l.xml")),
+                         ("{}/runs2/r.xml", refusal("runs/l.xml")), ("{}", refusal("runs/l.xml"))]:
+    start_afresh("runs/1/r.xml", "runs2/r.xml")
+    link("runs/l.xml", target.format(os.getcwd()))
+    expect(run("runs"), expected)
+
+start_afresh("runs/1/r.xml")
+link("latest", "runs")
+link("runs/real.xml", f"{os.getcwd()}/runs/1/r.xml")
+link("runs/circle", "circle")
+expect(run("latest"), plan(1))
+link("runs/as_given.xml", f"{os.getcwd()}/latest/1/r.xml")
+expect(run(f"{os.getcwd()}/latest"), plan(1))
+
+link("odd/two\nlines", "..")
+expect(run("odd"), refusal("odd/two\\nlines"))
+link(os.fsdecode(b"bytes/1/\xff"), "..")
+link("bytes/a", os.fsdecode(b"1/\xff/.."))
+expect(run("bytes"), refusal("bytes/a"))
+
+
+def leads_out(name):
+    """Asks Python where each step of the link's target ends up."""
+    steps = os.readlink(name).split("/")
+    ends = [Path(name).parent.joinpath(*steps[:count + 1]).resolve() for count in range(len(steps))]
+    return any(not end.is_relative_to(Path("runs").resolve()) for end in ends)
+
+
+# Each link may pass through those before it, and the first that leads out is the last to be made.
+rng = random.Random(1)
+for _ in range(400):
+    start_afresh("runs/r.xml", "runs/a/r.xml", "runs/a/b/r.xml", "builds/r.xml")
+    steps, expected = ["..", "..", "..", ".", "a", "b", "runs", "builds", "r.xml", "gone"], plan(3)
+    for number in range(4):
+        base = f"{number}{rng.choice(['', '.xml', '.txt'])}"
+        name = f"{rng.choice(['runs', 'runs/a', 'runs/a/b'])}/{base}"
+        link(name, "/".join(rng.choices(steps, k=rng.randint(1, 4))))
+        if leads_out(name):
+            expected = refusal(name)
+            break
+        if name.endswith(".xml") and not os.path.exists(name):
+            os.remove(name)  # That's a report that can't be read, which reports.py tries.
+        elif not os.path.exists(name):
+            continue  # A later link isn't led through a broken one, which could make a circle.
+        steps += [base, base]
+    expect(run("runs"), expected)
