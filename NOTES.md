@@ -30,6 +30,7 @@ None.
     or the order of my tests.
 13. `--failed-first` only changes the order within a shard. Each shard keeps its number, tests, fixtures
     and predicted time, and the advice is the same.
+14. A link out of a folder of reports is never passed over.
 
 ## Other rules
 - A name can't be empty, or contain an ASCII control character or one of the line breaks U+0085,
@@ -58,6 +59,9 @@ None.
   nothing.
 - A report's byte-order mark, declared encoding and DOCTYPE are passed over, so a report that uses an
   entity of its own is refused. What a DOCTYPE declares isn't checked or used.
-- Inside a folder of reports, links to folders aren't followed, and pipes and devices are passed over.
-  A link named `.xml` that's broken, or leads out of the folder, is a path that can't be read.
+- Inside a folder of reports, links to its own folders aren't followed, and pipes and devices are passed
+  over. A link named `.xml` that stays inside but is broken is a path that can't be read.
+- A link leads out even if its target is missing, or is in another `--reports` place. One whose target is
+  a full path stays inside if that starts with the folder's real path, or with a full path that was given
+  for the folder. Of several links that lead out, the first is named.
 - The line that counts the reports has plain numbers, with no commas.

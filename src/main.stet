@@ -183,7 +183,10 @@ fn main() -> u8 {
   }
 
   reports = report_files.read(options.reports) catch e {
-    return report_error(unreadable_input, "{e}")
+    return report_error(unreadable_input, match e {
+      io.Error(error) => "{error}"
+      report_files.LinkOut(link) => link.message()
+    })
   }
 
   output = output_for(source, reports, options) catch e {

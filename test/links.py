@@ -77,7 +77,7 @@ link("runs/as_given.xml", f"{os.getcwd()}/latest/1/r.xml")
 expect(run(f"{os.getcwd()}/latest"), plan(1))
 
 link("odd/two\nlines", "..")
-expect(run("odd"), refusal("odd/two\\nlines"))
+expect(run("odd"), refusal("odd/two\\x0alines"))
 link(os.fsdecode(b"bytes/1/\xff"), "..")
 link("bytes/a", os.fsdecode(b"1/\xff/.."))
 expect(run("bytes"), refusal("bytes/a"))
