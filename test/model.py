@@ -61,3 +61,9 @@ def plain_plan_ms(suite, bundles, workers):
 
     limits = range(max(alone_ms), sum(alone_ms) + 1)
     return limits[bisect.bisect_left(limits, True, key=fits)]
+
+
+def shard_ms(tests, setup_ms):
+    """How long these tests take on one shard. Each has one timing."""
+    needed = {name for test in tests for name in test["fixtures"]}
+    return sum(test["timings_ms"][0] for test in tests) + sum(setup_ms[name] for name in needed)

@@ -1,0 +1,31 @@
+#!/usr/bin/env python3
+"""Plans packages that share nearly free fixtures, and compares each plan with one made by hand."""
+import json
+
+from model import run, shard_ms
+
+
+def make_packages(sizes, file_ms, own_ms=8000, common_ms=(10_000,) * 4, vary=lambda ms: ms):
+    """The suite, and each package's tests. Test J of each needs the file J, and a common fixture for each
+    bit that's set in J."""
+    packages = [[{"name": f"t{p}_{j}", "timings_ms": [vary(100)],
+                  "fixtures": [f"p{p}", f"h{j}", *(f"g{bit}" for bit in range(len(common_ms)) if j >> bit & 1)]}
+                 for j in range(size)] for p, size in enumerate(sizes)]
+    costs = [("p", [own_ms] * len(sizes)), ("h", [file_ms] * max(sizes)), ("g", common_ms)]
+    fixtures = [{"name": f"{kind}{at}", "setup_ms": vary(ms)} for kind, each in costs for at, ms in enumerate(each)]
+    return {"fixtures": fixtures, "tests": [test for package in packages for test in package]}, packages
+
+
+def by_hand_ms(suite, packages, workers):
+    """A package for each worker. With fewer workers they're dealt in turn, and with more they're cut up."""
+    setup_ms = {fixture["name"]: fixture["setup_ms"] for fixture in suite["fixtures"]}
+    count = max(workers // len(packages), 1)
+    parts = [tests[len(tests) * n // count:len(tests) * (n + 1) // count] for tests in packages for n in range(count)]
+    return max(shard_ms(sum(parts[worker::workers], []), setup_ms) for worker in range(workers))
+
+
+for count, file_ms, hand_ms in [(8, 1, 149_000), (32, 10, 158_000)]:
+    suite, packages = make_packages([1000] * count, file_ms)
+    assert by_hand_ms(suite, packages, count) == hand_ms
+    plan_ms = json.loads(run(suite, count))["predicted_ms"]
+    assert plan_ms <= hand_ms * 1.05, f"{count} packages: {plan_ms:,} ms, and {hand_ms:,} by hand"
