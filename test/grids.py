@@ -1,6 +1,8 @@
 #!/usr/bin/env python3
 """Plans suites whose fixtures form a grid, and compares each plan with one made by hand."""
 import json
+import random
+from concurrent.futures import ThreadPoolExecutor
 
 from model import run, shard_ms
 
@@ -27,8 +29,40 @@ def by_hand_ms(suite, cells, workers):
         for bands in range(1, min(len(cells), workers) + 1))
 
 
+def draw_grid(rng):
+    """Its fixtures' and tests' times may be even, random, or follow a pattern."""
+    rows, columns = rng.randint(2, 32), rng.randint(2, 32)
+    setups = {side: rng.choice([1000, 10_000, 10_000, 30_000]) for side in "ab"}
+    spread_setup = rng.choice([lambda at: 1, lambda at: 1, lambda at: rng.uniform(0.8, 1.2),
+                               lambda at: rng.uniform(0.1, 1.9), lambda at: rng.lognormvariate(0, 0.7),
+                               lambda at: 0.5 + at % 2, lambda at: 0.5 + at / 16])
+    scale = [rng.uniform(0.3, 1.7) for _ in range(rows + columns)]
+    spread_test = rng.choice([lambda i, j: 1, lambda i, j: rng.uniform(0.5, 1.5),
+                              lambda i, j: rng.lognormvariate(0, 1), lambda i, j: 0.5 + (i + j) % 2,
+                              lambda i, j: scale[i] * scale[rows + j]])
+    size, usual_ms = rng.choice([1, 5, 20, 20]), rng.choice([100, 100, 1000])
+    least, most = rng.choice([(size, size), (size, size), (1, size * 2), (0, size * 2)])
+    if rng.random() < 0.4:  # The plan by hand is hardest to match if the times are nearly even.
+        spread = rng.choice([0, 0.1, 0.5])
+        return make_grid(rows, columns, lambda side, at: round(10_000 * (1 + spread * rng.uniform(-0.3, 0.3))),
+                         lambda i, j: [round(100 * (1 + spread * rng.uniform(-1, 1))) for _ in range(size)])
+    return make_grid(rows, columns, lambda side, at: round(setups[side] * spread_setup(at)),
+                     lambda i, j: [1 + int(usual_ms * spread_test(i, j)) for _ in range(rng.randint(least, most))])
+
+
+def compare(seed):
+    """How many times as long the plan takes as the one by hand."""
+    rng = random.Random(seed)
+    (suite, cells), workers = draw_grid(rng), rng.choice([rng.randint(2, 64), rng.randint(2, 8) * rng.randint(1, 8)])
+    return json.loads(run(suite, workers))["predicted_ms"] / by_hand_ms(suite, cells, workers)
+
+
 for rows, columns, workers, hand_ms in [(30, 30, 25, 192_000), (20, 20, 16, 150_000), (4, 30, 21, 62_000)]:
     suite, cells = make_grid(rows, columns)
     assert by_hand_ms(suite, cells, workers) == hand_ms
     plan_ms = json.loads(run(suite, workers))["predicted_ms"]
     assert plan_ms <= hand_ms * 1.05, f"{rows} by {columns}: {plan_ms:,} ms, and {hand_ms:,} by hand"
+
+with ThreadPoolExecutor(4) as pool:
+    slow = {seed: round(ratio, 2) for seed, ratio in enumerate(pool.map(compare, range(100))) if ratio > 1.1}
+assert not slow, f"these seeds' plans are over 10% slower than by hand: {slow}"
