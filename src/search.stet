@@ -1,6 +1,7 @@
 // Looks for the fastest way to share out a workload. The same workload always gets the same answer.
 import ./deal
 import ./exact
+import ./grid
 import ./refine
 import ./workload { Hand, Workload }
 
@@ -33,5 +34,8 @@ fn share(work: Workload, workers: Size) -> List<Hand> {
   }
 
   refine.refine(work, edit hands, effort: min(work.bundles.size * effort_per_bundle, max_effort))
+
+  // This comes last, so that it can only replace the refined deal with a faster one.
+  grid.try_rectangles(work, edit hands)
   hands
 }

@@ -63,6 +63,10 @@ for rows, columns, workers, hand_ms in [(30, 30, 25, 192_000), (20, 20, 16, 150_
     plan_ms = json.loads(run(suite, workers))["predicted_ms"]
     assert plan_ms <= hand_ms * 1.05, f"{rows} by {columns}: {plan_ms:,} ms, and {hand_ms:,} by hand"
 
+# 100,000 tests.
+suite, cells = make_grid(50, 100)
+assert json.loads(run(suite, 200))["predicted_ms"] <= 200_000 * 1.05  # 5 by 5 cells for each worker.
+
 with ThreadPoolExecutor(4) as pool:
     slow = {seed: round(ratio, 2) for seed, ratio in enumerate(pool.map(compare, range(100))) if ratio > 1.1}
 assert not slow, f"these seeds' plans are over 10% slower than by hand: {slow}"
