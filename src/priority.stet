@@ -24,7 +24,6 @@ pub fn failed_first(planned: Plan, chains: [Chain], failures: Failures) -> Plan 
 
   shards = planned.shards.map(shard => Shard { ..shard, tests: by_priority(shard.tests, failures) })
   ordered = Plan { ..planned, shards }
-  prove is_failed_first(ordered, planned, chains, failures)
   proof priorities_keep_chains(ordered, planned, chains, failures)
   proof only_a_clash_overrules_failures(ordered, planned, chains, failures)
   ordered

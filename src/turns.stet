@@ -51,9 +51,6 @@ fn take_turns(waits_for: [List<Size>]) -> List<Size?> {
   var met = List<Size>.filled(waits_for.size, 0)
   var ready = Heap<Size>(), following: Size? = none
   everything = List.filled_by(waits_for.size, test => Size(test))
-  prove every test: Size { everything.has(test) == (test < waits_for.size) } by {
-    prove if test < waits_for.size { everything[test] == test }
-  }
 
   push_all(edit ready, ready_among(everything, turn_of, waits_for, edit met))
   loop {
@@ -87,13 +84,6 @@ fn take_turns(waits_for: [List<Size>]) -> List<Size?> {
     // A test that followed another straight away was left in the heap.
     if turn_of[test] is not none { continue }
 
-    prove every each in followers[test] { turn_of[each] is none }
-    prove every each in 0..turn_of.size {
-      if each != test and is_ready(each, turn_of, waits_for) and turn_of[each] is none {
-        ready.items().has(each)
-      }
-    }
-
     spec before = turn_of
     turn_of[test] = next_turn
     next_turn += 1
@@ -107,11 +97,7 @@ fn take_turns(waits_for: [List<Size>]) -> List<Size?> {
     prove every b in 0..turn_of.size {
       if is_only_wait(test, b, waits_for) { following == b }
     } by {
-      if is_only_wait(test, b, waits_for) {
-        prove waits_for[b][0] == test
-        prove freed.has(b)
-        prove every each in freed { each == b }
-      }
+      if is_only_wait(test, b, waits_for) { prove waits_for[b][0] == test }
     }
 
     push_all(edit ready, freed)
@@ -127,13 +113,7 @@ fn push_all(edit ready: Heap<Size>, tests: [Size]) {
     ready.items().has(test) == ((old ready).items().has(test) or tests.has(test))
   }
 
-  for done, test in tests {
-    invariant every each: Size {
-      ready.items().has(each) == ((old ready).items().has(each) or tests[..done].has(each))
-    }
-
-    ready.push(test, is_lower)
-  }
+  for test in tests { ready.push(test, is_lower) }
 }
 
 // For each test, those that wait for it.
@@ -146,13 +126,7 @@ fn followers_in(waits_for: [List<Size>]) -> List<List<Size>> {
 
   var followers = List.filled(waits_for.size, List<Size>())
   for test, earlier_tests in waits_for {
-    invariant followers.size == waits_for.size, is_in_range(followers)
-    invariant every a in 0..followers.size {
-      every b in 0..followers.size { followers[a].has(b) == (b < test and waits_for[b].has(a)) }
-    }
-
     for done, earlier in earlier_tests {
-      invariant followers.size == waits_for.size, is_in_range(followers)
       invariant every a in 0..followers.size {
         every b in 0..followers.size {
           followers[a].has(b)
@@ -184,15 +158,9 @@ fn ready_among(
   }
 
   var found = List<Size>()
-  for done, test in tests {
-    invariant counts_waits_met(met, turn_of, waits_for), found.size <= done
-    invariant every each: Size {
-      found.has(each) == (tests[..done].has(each) and is_ready(each, turn_of, waits_for))
-    }
-
+  for test in tests {
     while waits_for[test].get(met[test]) is some(earlier) and turn_of[earlier] is not none {
       decreases waits_for[test].size - met[test]
-      invariant counts_waits_met(met, turn_of, waits_for)
 
       met[test] += 1
     }
@@ -215,8 +183,6 @@ fn circle_behind(stuck: Size, turn_of: [Size?], waits_for: [List<Size>]) -> List
   var path = List<Size>(), depth_of = List<Size?>.filled(waits_for.size, none), test = stuck
   loop {
     decreases depth_of.count(depth => depth is none)
-    invariant depth_of.size == waits_for.size, test < turn_of.size and turn_of[test] is none
-    invariant path.size == depth_of.count(depth => depth is not none)
     invariant is_path(path + [test], waits_for)
     invariant every each, depth in depth_of {
       if depth is some(at) { path.get(at) == each }

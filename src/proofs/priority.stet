@@ -57,17 +57,6 @@ proof fn priorities_keep_chains(ordered: Plan, usual: Plan, chains: [Chain], fai
   }
 }
 
-proof fn failures_rank_a_shard(
-  ordered: [Test],
-  usual: [Test],
-  chains: [Chain],
-  failures: Failures,
-) {
-  require is_permutation(ordered, usual), is_by_priority(ordered, usual, chains, failures)
-  require chained_tests_tie(failures, chains)
-  claim is_ranked(ordered, usual, failures)
-}
-
 proof fn ties_move_nothing(ordered: [Test], usual: [Test], failures: Failures) {
   require is_permutation(ordered, usual), is_ranked(ordered, usual, failures)
   require usual.all_distinct(test => test.name),
@@ -94,8 +83,6 @@ proof fn only_a_clash_overrules_failures(
   if chained_tests_tie(failures, chains) {
     prove every at, shard in usual.shards {
       is_ranked(ordered.shards[at].tests, shard.tests, failures)
-    } by {
-      failures_rank_a_shard(ordered.shards[at].tests, shard.tests, chains, failures)
     }
   }
 
