@@ -43,8 +43,8 @@ None.
   reader keeps each number exact.
 - There may be up to 1,000,000 workers, so that a mistyped count is refused and can't fill the memory.
 - A fixture that a test lists twice is paid for once, and one that no test needs isn't paid for.
-- If chained tests take the whole time, the advice names the first to run without `--failed-first`, and
-  counts the others, which may be from several chains that share a test.
+- If chained tests take the whole time, the advice names the first to run, and counts the others, which
+  may be from several chains that share a test.
 - If the chains go in several circles, the refusal names one of them.
 - A chain of one test, or of none, changes nothing.
 - A worker that would save no time takes about half the tests of the slowest shard that can be parted.

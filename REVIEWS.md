@@ -1,4 +1,6 @@
 # Reviews
+Each describes the program at its commit. The ticket "Keep chains back to back, notice links, and plan
+grids well" has since settled gaps 1, 2, 4, 5, 7, 9 and 10, and the example in gap 8.
 
 ## 2027-01-07, at 5827c73
 **No bug found.**
