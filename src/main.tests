@@ -45,8 +45,48 @@ test "says why another worker wouldn't help" with scenarios {
     )
     expect run_command("-w 2", input: `{"tests": [{"name": "a"}]}`).stdout
       .ends_with("wouldn't help: the test \"a\" takes that long on a shard of its own.\n")
-    expect run_command("-w 1", input: `{"tests": []}`).stdout
-      .ends_with("wouldn't help: no faster plan was found for 2.\n")
+  })
+}
+
+test "a fixture is printed on each shard that pays for it, and an idle shard is printed too"
+    with scenarios {
+  suite_json = `{"fixtures": [{"name": "database", "setup_ms": 1000}], "tests": [`
+    + `{"name": "cancel", "timings_ms": [1500], "fixtures": ["database"]}, `
+    + `{"name": "count", "timings_ms": [700], "fixtures": ["database"]}, `
+    + `{"name": "create", "timings_ms": [2000], "fixtures": ["database"]}], `
+    + `"chains": [["create", "cancel"]]}`
+  stdout = """
+    Shard 1: 4,500 ms, 2 tests
+      fixture   1,000 ms  database
+      test      2,000 ms  create
+      test      1,500 ms  cancel
+
+    Shard 2: 1,700 ms, 1 test
+      fixture   1,000 ms  database
+      test        700 ms  count
+
+    Shard 3: 0 ms, 0 tests
+
+    Predicted build time: 4,500 ms on 3 workers.
+    Another worker wouldn't help: "create" and the 1 test chained with it take that long on a shard of their own.
+
+    """
+  with_tool(() => {
+    write_file("suite.json", suite_json)
+    expect run_command("--workers 3 suite.json") == CommandResult { stdout }
+  })
+}
+
+test "an empty suite takes no time, and needs no more workers" with scenarios {
+  stdout = """
+    Shard 1: 0 ms, 0 tests
+
+    Predicted build time: 0 ms on 1 worker.
+    Another worker wouldn't help: no faster plan was found for 2.
+
+    """
+  with_tool(() => {
+    expect run_command("-w 1", input: `{"tests": []}`) == CommandResult { stdout }
   })
 }
 
@@ -182,6 +222,23 @@ test "a new test's guess comes from its fixtures, and is printed and added up" w
   with_tool(() => {
     expect run_command("-w 1 --json", input: suite_json)
       == CommandResult { stdout: expected + "\n" }
+  })
+}
+
+test "a free fixture is listed and used for a guess, and an unused one is left out" with scenarios {
+  suite_json =
+    `{"fixtures": [{"name": "free", "setup_ms": 0}, {"name": "unused", "setup_ms": 9000}], `
+      + `"tests": [{"name": "a", "timings_ms": [13, 10], "fixtures": ["free"]}, `
+      + `{"name": "b", "timings_ms": [500]}, {"name": "c", "fixtures": ["free"]}], `
+      + `"chains": [[], ["c"]]}`
+  stdout = `{"predicted_ms":524,"another_worker":{"helps":true,"saves_ms":24},`
+    + `"shards":[{"shard":1,"predicted_ms":524,"fixtures":[{"name":"free","setup_ms":0}],"tests":[`
+    + `{"name":"a","predicted_ms":12,"is_new":false},`
+    + `{"name":"b","predicted_ms":500,"is_new":false},`
+    + `{"name":"c","predicted_ms":12,"is_new":true}]}]}`
+    + "\n"
+  with_tool(() => {
+    expect run_command("-w 1 --json", input: suite_json) == CommandResult { stdout }
   })
 }
 
@@ -332,6 +389,15 @@ test "a mistake in the suite is explained, and no plan is printed" with scenario
       `the chains go in a circle: "a" before "b" before "a"`,
     )
     expect_refusal(
+      `{"tests": [{"name": "a"}, {"name": "b"}, {"name": "c"}], `
+        + `"chains": [["a", "b", "c"], ["c", "a"]]}`,
+      `the chains go in a circle: "a" before "b" before "c" before "a"`,
+    )
+    expect_refusal(
+      `{"tests": [{"name": "a"}, {"name": "b"}], "chain": [["b", "a"]]}`,
+      `line 1: chain isn't allowed here. Did you mean chains?`,
+    )
+    expect_refusal(
       `{"tests": [{"name": ""}]}`,
       `"tests[0].name": must not be empty or contain a control character`,
     )
@@ -366,6 +432,14 @@ test "a wrong command line or a missing file exits with 2" with scenarios {
     ] {
       expect run_command("shop {options}").exit_code == 2
     }
+  })
+}
+
+test "a shard beyond the last worker's is refused by the option's name" with scenarios {
+  with_tool(() => {
+    ran = run_command("-w 2 --shard 3", input: `{"tests": [{"name": "a"}]}`)
+    expect ran.exit_code == 2 and ran.stdout == ""
+    expect ran.stderr.contains("--shard is more than --workers")
   })
 }
 
@@ -558,6 +632,18 @@ test "a report that's cut short is refused by name" with scenarios {
   })
 }
 
+test "any other .xml file in a folder of reports stops the run" with scenarios {
+  with_tool(() => {
+    write_report("runs/41.xml", [case_xml("A", "a")])
+    write_file("runs/coverage.xml", `<coverage line-rate="0.9"/>`)
+    suite_json = `{"tests": [{"name": "A.a"}]}`
+    expect run_command("-w 1 --shard 1 --reports runs", input: suite_json) == CommandResult {
+      exit_code: 1,
+      stderr: "shard-plan: \"runs/coverage.xml\": its root is <coverage>, and not <testsuites> or <testsuite>\n",
+    }
+  })
+}
+
 test "a bad time is refused even on an unmatched case" with scenarios {
   with_tool(() => {
     write_file(
@@ -707,6 +793,33 @@ test "a failure counts even if it's skipped or untimed, and its test is still ne
         stdout,
         stderr: "shard-plan: reports: 1, cases: 6, unmatched: 1, new tests: 3\n",
       }
+  })
+}
+
+test "a runner's own marks and prefixed elements aren't skips or failures" with scenarios {
+  with_tool(() => {
+    write_file(
+      "r.xml",
+      `<?xml version="1.0"?><!DOCTYPE testsuite><testsuite xmlns="urn:a" xmlns:x="urn:b">`
+        + `<testcase name="--quick" status="notrun" time="0"/>`
+        + `<testcase name="b" time="2"><x:failure/></testcase>`
+        + `<testcase name="c" time="0.3"><flakyFailure/></testcase>`
+        + `<testcase name="d" time="9"><failure/></testcase></testsuite>`,
+    )
+    suite_json = `{"tests": [{"name": "d", "timings_ms": [40]}, {"name": "c"}, {"name": "b"}, `
+      + `{"name": "--quick"}]}`
+    stdout = `{"predicted_ms":2341,"another_worker":{"helps":true,"saves_ms":341},`
+      + `"shards":[{"shard":1,"predicted_ms":2341,"fixtures":[],"tests":[`
+      + `{"name":"d","predicted_ms":40,"is_new":false},`
+      + `{"name":"--quick","predicted_ms":1,"is_new":false},`
+      + `{"name":"b","predicted_ms":2000,"is_new":false},`
+      + `{"name":"c","predicted_ms":300,"is_new":false}]}]}`
+      + "\n"
+    options = `-w 1 --json --reports r.xml --report-name {name} --failed-first`
+    expect run_command(options, input: suite_json) == CommandResult {
+      stdout,
+      stderr: "shard-plan: reports: 1, cases: 4, unmatched: 0, new tests: 0\n",
+    }
   })
 }
 
