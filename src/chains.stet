@@ -1,5 +1,6 @@
-// Joins chained tests into bundles. A bundle is never split between shards, and a test that isn't
-// in any chain is a bundle by itself.
+// Sorts tests into bundles. A bundle is all the tests that chains join to each other, and a test
+// that isn't in any chain is a bundle by itself. It runs on one shard, with no other test inside
+// it.
 part proofs/chains
 
 import graph
@@ -40,13 +41,9 @@ pub fn place_tests(names: [Name], chains: [Chain]) -> List<Place> {
 
   // Tests are only bundled if chains join them.
   claim if succeeds {
-    every side: List<Name> {
-      if splits_no_chain(side, chains) {
-        every a in 0..names.size {
-          every b in 0..names.size {
-            if result[a].bundle == result[b].bundle { side.has(names[a]) == side.has(names[b]) }
-          }
-        }
+    every a in 0..names.size {
+      every b in 0..names.size {
+        if result[a].bundle == result[b].bundle { are_joined(names[a], names[b], chains) }
       }
     }
   }
@@ -222,7 +219,7 @@ pub spec fn keeps_links(places: [Place], names: [Name], chains: [Chain]) -> Bool
   }
 }
 
-// The two tests can't be parted without breaking a chain.
+// Chains join the two tests, directly or through others: any way to part them breaks a chain.
 pub spec fn are_joined(a: Name, b: Name, chains: [Chain]) -> Bool {
   every side: List<Name> {
     if splits_no_chain(side, chains) { side.has(a) == side.has(b) }

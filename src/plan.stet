@@ -60,7 +60,7 @@ pub fn plan_for(given: Input, workers: Workers) -> Plan {
   // No worker is idle while another has tests that could be parted without breaking a chain.
   claim if succeeds and result.shards.any(shard => shard.tests.is_empty()) {
     every shard in result.shards {
-      cannot_be_parted(shard.tests.map(test => test.name), given.chains)
+      are_all_joined(shard.tests.map(test => test.name), given.chains)
     }
   }
 
@@ -104,6 +104,10 @@ pub fn plan_for(given: Input, workers: Workers) -> Plan {
   normalized = given.normalized()
   proof validity.normalizing_keeps_validity(given, normalized)
   suite = Suite(normalized)
+  prove bundles_only_chains(suite.tests, given.chains) by {
+    chains.order_keeps_joins(normalized.chains, given.chains)
+  }
+
   prove every name: Name {
     suite.tests.count(test => test.name == name) == Int(given.tests.any(test => test.name == name))
   } by {
@@ -127,10 +131,10 @@ pub fn plan_for(given: Input, workers: Workers) -> Plan {
 
   prove every shard in planned.shards {
     if is_one_bundle(shard.tests) {
-      cannot_be_parted(shard.tests.map(test => test.name), given.chains)
+      are_all_joined(shard.tests.map(test => test.name), given.chains)
     }
   } by {
-    bundle_cannot_be_parted(shard.tests, suite, given.chains)
+    bundle_is_joined(shard.tests, suite, given.chains)
   }
 
   prove places_keep_neighbors(suite.tests, given.chains)

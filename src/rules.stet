@@ -71,16 +71,12 @@ pub spec fn is_bottleneck(names: [Name], ms: Int, given: Input) -> Bool {
     and (every name in names {
       any test in given.tests { test.name == name }
     })
-    and cannot_be_parted(names, given.chains)
+    and are_all_joined(names, given.chains)
 }
 
-spec fn cannot_be_parted(names: [Name], chains: [Chain]) -> Bool {
-  every side: List<Name> {
-    if splits_no_chain(side, chains) {
-      every a in names {
-        every b in names { side.has(a) == side.has(b) }
-      }
-    }
+spec fn are_all_joined(names: [Name], chains: [Chain]) -> Bool {
+  every a in names {
+    every b in names { are_joined(a, b, chains) }
   }
 }
 

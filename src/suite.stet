@@ -116,13 +116,9 @@ pub spec fn places_keep_neighbors(tests: [Test], all_chains: [Chain]) -> Bool {
 }
 
 pub spec fn bundles_only_chains(tests: [Test], all_chains: [Chain]) -> Bool {
-  every side: List<Name> {
-    if chains.splits_no_chain(side, all_chains) {
-      every a in tests {
-        every b in tests {
-          if a.place.bundle == b.place.bundle { side.has(a.name) == side.has(b.name) }
-        }
-      }
+  every a in tests {
+    every b in tests {
+      if a.place.bundle == b.place.bundle { chains.are_joined(a.name, b.name, all_chains) }
     }
   }
 }

@@ -77,10 +77,10 @@ proof fn some_shard_has_the_bottleneck(names: [Name], ms: Int, shards: [Shard], 
   more_tests_take_longer(names, side, given)
 }
 
-proof fn bundle_cannot_be_parted(tests: [Test], suite: Suite, chains: [Chain]) {
+proof fn bundle_is_joined(tests: [Test], suite: Suite, chains: [Chain]) {
   require is_one_bundle(tests), bundles_only_chains(suite.tests, chains)
   require every test in tests { suite.tests.has(test) }
-  claim cannot_be_parted(tests.map(test => test.name), chains)
+  claim are_all_joined(tests.map(test => test.name), chains)
 }
 
 proof fn bundles_are_blocks(tests: [Test], suite: Suite, chains: [Chain]) {
