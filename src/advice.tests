@@ -1,5 +1,5 @@
 import ./samples { HandCount }
-import ./suites { SampleInput, model_groups, model_shard_ms }
+import ./suites { SampleInput, model_bundles, model_shard_ms }
 
 fn advice_for(given: Input, workers: Size) -> Advice { advise(given, plan_for(given, workers)) }
 
@@ -42,7 +42,7 @@ test "tests are blamed exactly when they take the whole time by themselves" (
   given = sample.input()
   current = plan_for(given, workers)
   culprits =
-    model_groups(given).filter(group => model_shard_ms(given, group) == current.predicted_ms)
+    model_bundles(given).filter(bundle => model_shard_ms(given, bundle) == current.predicted_ms)
   :cannot_help(blamed) = advise(given, current) else {
     expect culprits.is_empty()
     return

@@ -47,16 +47,16 @@ test "chains that agree with some order of the tests are never refused" (
 test "tests share a bundle only if chains join them" (links: List<(Position, Position)>) {
   order: List<Name> = ["d", "b", "e", "a", "c"]
   forward = links.first_items(4).filter(((a, b)) => a < b)
-  var group: List<Int> = [0, 1, 2, 3, 4]
+  var bundle_of: List<Int> = [0, 1, 2, 3, 4]
   for (a, b) in forward {
-    group = group.map(each => if each == group[a] { group[b] } else { each })
+    bundle_of = bundle_of.map(each => if each == bundle_of[a] { bundle_of[b] } else { each })
   }
 
   chains: List<Chain> = forward.map(((a, b)) => [order[a], order[b]])
   places = place_tests(order, chains)
   for a in 0..5 {
     for b in 0..5 {
-      expect (places[a].bundle == places[b].bundle) == (group[a] == group[b])
+      expect (places[a].bundle == places[b].bundle) == (bundle_of[a] == bundle_of[b])
     }
   }
 

@@ -125,7 +125,7 @@ fn plan_to_run(loaded: Loaded, options: Options) -> Plan {
 
   // With any options, no unrelated test runs among chained ones, and none is needlessly between.
   claim if succeeds {
-    every shard in result.shards { plan.keeps_blocks(shard.tests, loaded.given.chains) }
+    every shard in result.shards { plan.keeps_neighbors(shard.tests, loaded.given.chains) }
   }
 
   claim if succeeds {

@@ -904,11 +904,11 @@ test "chains that share a test run one after the other" with scenarios {
     tests = names.map(name => input.Test { name, timings_ms: [1000] })
     about = input.Test { name: "about", timings_ms: [500] }
     given = Input { tests: tests + [about], chains: both.reversed() }
-    block: List<Name> = ["seed", "login_admin", "purge", "login_guest", "view"]
+    bundle: List<Name> = ["seed", "login_admin", "purge", "login_guest", "view"]
     expect printed_plan(2, given) == PrintedPlan {
       predicted_ms: 5000,
-      another_worker: PrintedAdvice { helps: false, saves_ms: 0, bottleneck: block },
-      shards: [expected_shard(1, block, given), expected_shard(2, ["about"], given)],
+      another_worker: PrintedAdvice { helps: false, saves_ms: 0, bottleneck: bundle },
+      shards: [expected_shard(1, bundle, given), expected_shard(2, ["about"], given)],
     }
   })
 }

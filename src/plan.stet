@@ -46,7 +46,7 @@ pub fn plan_for(given: Input, workers: Workers) -> Plan {
 
   claim if succeeds { keeps_chains(result.shards, given.chains) }
   claim if succeeds {
-    every shard in result.shards { keeps_blocks(shard.tests, given.chains) }
+    every shard in result.shards { keeps_neighbors(shard.tests, given.chains) }
   }
 
   // The tests of a shard have the same bundle just if chains join them.
@@ -138,9 +138,9 @@ pub fn plan_for(given: Input, workers: Workers) -> Plan {
   }
 
   prove places_keep_neighbors(suite.tests, given.chains)
-  prove every at, shard in planned.shards { keeps_blocks(shard.tests, given.chains) } by {
+  prove every at, shard in planned.shards { keeps_neighbors(shard.tests, given.chains) } by {
     shard_has_no_repeats(planned.shards, at)
-    bundles_are_blocks(shard.tests, suite, given.chains)
+    shard_keeps_neighbors(shard.tests, suite, given.chains)
   }
 
   prove every number: Size {

@@ -2,7 +2,7 @@ import random
 import ./chains
 import ./samples { HandCount }
 import ./suites {
-  SampleInput, can_finish_within, model_fixtures, model_groups, model_shard_ms, model_test_ms,
+  SampleInput, can_finish_within, model_fixtures, model_bundles, model_shard_ms, model_test_ms,
   seeded, shuffled,
 }
 
@@ -120,16 +120,16 @@ test "overlapping chains get a plan, unless they contradict each other" {
   }
 }
 
-test "a shard runs its tests by name, with chained ones as a block at the first of their names" (
+test "a shard runs its tests by name, with chained ones as a bundle at the first of their names" (
   sample: SampleInput,
   workers: HandCount,
 ) {
   given = sample.input()
-  groups = model_groups(given)
+  bundles = model_bundles(given)
   for shard in plan_for(given, workers).shards {
-    block_names =
-      shard.names().map(name => (groups.first_where(group => group.has(name)) else never)[0])
-    expect block_names.is_sorted()
+    bundle_names =
+      shard.names().map(name => (bundles.first_where(bundle => bundle.has(name)) else never)[0])
+    expect bundle_names.is_sorted()
   }
 }
 
@@ -137,11 +137,11 @@ fn comes_just_before(name: Name, all_chains: [Chain]) -> List<Name> {
   all_chains.filter_map(chain => chain.get((try chain.find(name)) - 1))
 }
 
-// README.md's rule, a test at a time. `block` is sorted by name.
-fn model_block_order(block: [Name], all_chains: [Chain]) -> List<Name> {
+// README.md's rule, a test at a time. `bundle` is sorted by name.
+fn model_bundle_order(bundle: [Name], all_chains: [Chain]) -> List<Name> {
   var ran = List<Name>()
-  while ran.size < block.size {
-    ready = block.filter(name => {
+  while ran.size < bundle.size {
+    ready = bundle.filter(name => {
       not ran.has(name) and comes_just_before(name, all_chains).all(earlier => ran.has(earlier))
     })
 
@@ -155,13 +155,13 @@ fn model_block_order(block: [Name], all_chains: [Chain]) -> List<Name> {
   ran
 }
 
-test "each block runs in the order of a plain model" (seed: u64) {
+test "each bundle runs in the order of a plain model" (seed: u64) {
   var rng = random.new(seed), names = List.filled_by(12, at => Name("{at}"))
   rng.shuffle(edit names)
   all_chains: List<Chain> = List.filled_by(rng.below(8), _ => names.filter(_ => rng.below(4) == 0))
   given = Input { tests: names.map(name => input.Test { name }), chains: all_chains }
   expect plan_for(given, 1).shards[0].names()
-    == model_groups(given).flat_map(block => model_block_order(block, all_chains))
+    == model_bundles(given).flat_map(bundle => model_bundle_order(bundle, all_chains))
 }
 
 test "a chain of one test or of none, or a fixture that's listed again, changes no shard" (
@@ -183,15 +183,15 @@ type UpTo24 = Size where 1 <= it <= 24
 // Beside a test that's far longer than the rest, there's no time to gain by spreading those.
 test "as many workers get tests as there are tests or chains for, and idle ones come last" (
   seed: u64,
-  groups: UpTo24,
+  bundles: UpTo24,
   workers: UpTo24,
 ) {
   set_time_limit(120s)
-  var given = seeded(seed, groups)
+  var given = seeded(seed, bundles)
   if each(false, true) { given.tests[0].timings_ms = [1_000_000] }
 
   shards = plan_for(given, workers).shards
-  expect shards.map(shard => shard.tests.is_empty()) == List.filled_by(workers, at => at >= groups)
+  expect shards.map(shard => shard.tests.is_empty()) == List.filled_by(workers, at => at >= bundles)
   expect shards.map(shard => -shard.predicted_ms).is_sorted()
 }
 
@@ -216,9 +216,9 @@ fn expect_fastest(given: Input, workers: Size) {
 // The 14 is README.md's promise, so it isn't taken from the code.
 type UpTo14 = Size where 1 <= it <= 14
 
-test "no plan is faster, up to 14 tests or chains" (seed: u64, groups: UpTo14, workers: UpTo14) {
+test "no plan is faster, up to 14 tests or chains" (seed: u64, bundles: UpTo14, workers: UpTo14) {
   set_time_limit(120s)
-  expect_fastest(seeded(seed, groups), workers)
+  expect_fastest(seeded(seed, bundles), workers)
 }
 
 // The search for larger suites finds the fastest plan of most that are this small, but of only

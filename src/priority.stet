@@ -4,7 +4,7 @@ part proofs/priority
 import ./chains { are_joined, is_link }
 import ./history { Failures, failures_of }
 import ./input { Chain, Name }
-import ./plan { Plan, Shard, keeps_blocks, keeps_chains }
+import ./plan { Plan, Shard, keeps_neighbors, keeps_chains }
 import ./suite { Test, bundles_only_chains, places_keep_chains }
 
 // Only the claims read `chains`. The tests' places already say which of them are joined.
@@ -12,7 +12,7 @@ pub fn failed_first(planned: Plan, chains: [Chain], failures: Failures) -> Plan 
   proved require every shard in planned.shards { is_placed_by(chains, shard.tests) }
   proved require keeps_chains(planned.shards, chains)
   claim only_reorders(result, planned), keeps_chains(result.shards, chains)
-  claim every shard in result.shards { keeps_blocks(shard.tests, chains) }
+  claim every shard in result.shards { keeps_neighbors(shard.tests, chains) }
   claim is_failed_first(result, planned, chains, failures)
 
   // Unless a test is chained to one that failed more or less often, the failures alone decide.
@@ -29,7 +29,7 @@ pub fn failed_first(planned: Plan, chains: [Chain], failures: Failures) -> Plan 
   ordered
 }
 
-// A bundle's tests have one priority, and the sort is stable, so they move as a block.
+// A bundle's tests have one priority, and the sort is stable, so they move together.
 fn by_priority(tests: [Test], failures: Failures) -> List<Test> {
   claim is_permutation(result, tests)
   claim every chains: List<Chain> {
@@ -74,7 +74,7 @@ spec fn is_placed_by(chains: [Chain], tests: [Test]) -> Bool {
   tests.all_distinct(test => test.name)
     and places_keep_chains(tests, chains)
     and bundles_only_chains(tests, chains)
-    and keeps_blocks(tests, chains)
+    and keeps_neighbors(tests, chains)
 }
 
 // The plans differ in nothing but the order of each shard's tests.
@@ -111,7 +111,7 @@ spec fn is_by_priority(
   }
 }
 
-// Each is the most failures that any one test in its block has: chained tests have the same
+// Each is the most failures that any one test in its bundle has: chained tests have the same
 // priority, which is no less than their own failures, and is the failures of a test that's joined.
 spec fn are_priorities(
   priority: Failures,

@@ -1,7 +1,7 @@
 import random
 import ./input { Input }
 import ./samples { HandCount }
-import ./suites { SampleInput, model_groups }
+import ./suites { SampleInput, model_bundles }
 
 fn letters(word: Str) -> List<Name> { word.char_list().map(letter => Name("{letter}")) }
 
@@ -30,22 +30,22 @@ test "a failed test brings along the tests that it waits for" {
   expect order_of(["ed", "dc", "eb"], failed: "c") == "ebdca"
 }
 
-test "a failed test brings along the rest of its block, which keeps its order" {
+test "a failed test brings along the rest of its bundle, which keeps its order" {
   expect order_of(["bcd"], failed: "be") == "bcdea"
   expect order_of(["bcd"], failed: "ce") == "bcdea"
   expect order_of(["ac", "bc"], failed: "b") == "abcde"
 }
 
-test "a block's failures aren't added up" { expect order_of(["bcd"], failed: "bcdee") == "ebcda" }
+test "a bundle's failures aren't added up" { expect order_of(["bcd"], failed: "bcdee") == "ebcda" }
 
-// Takes the blocks that have a test with 3 failures, then those that have one with 2, and so on.
+// Takes the bundles that have a test with 3 failures, then those that have one with 2, and so on.
 fn model_order(tests: [Test], given: Input, failures: Failures) -> List<Test> {
-  groups = model_groups(given)
+  bundles = model_bundles(given)
   var ordered = List<Test>()
   for count in [3, 2, 1, 0] {
     for test in tests {
-      block = groups.first_where(group => group.has(test.name)) else never
-      if block.any(name => (failures.get(name) else 0) == count) { ordered.push_unique(test) }
+      bundle = bundles.first_where(each => each.has(test.name)) else never
+      if bundle.any(name => (failures.get(name) else 0) == count) { ordered.push_unique(test) }
     }
   }
 

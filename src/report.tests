@@ -1,15 +1,15 @@
 import ./input { Input }
 import ./samples { HandCount }
-import ./suites { SampleInput, model_groups, model_shard_ms }
+import ./suites { SampleInput, model_bundles, model_shard_ms }
 
 // The sets of tests that a user could take these words to mean.
 fn readings(words: Str, given: Input) -> List<List<Name>> {
   var meanings = List<List<Name>>()
-  for group in model_groups(given) {
-    others = (group.size - 1).with_noun("test", "tests")
-    for name in group {
+  for bundle in model_bundles(given) {
+    others = (bundle.size - 1).with_noun("test", "tests")
+    for name in bundle {
       if words.contains("the test \"{name}\"") { meanings.push([name]) }
-      if words.contains("\"{name}\" and the {others} chained with it") { meanings.push(group) }
+      if words.contains("\"{name}\" and the {others} chained with it") { meanings.push(bundle) }
     }
   }
 

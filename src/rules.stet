@@ -26,7 +26,7 @@ pub spec fn keeps_chains(shards: [Shard], chains: [Chain]) -> Bool {
 
 // Two neighbors in a chain run back to back, unless another chain gives the first a different next
 // test or the second a different previous one. Even then, chains join any test between to them.
-pub spec fn keeps_blocks(tests: [Test], chains: [Chain]) -> Bool {
+pub spec fn keeps_neighbors(tests: [Test], chains: [Chain]) -> Bool {
   every last in 0..tests.size {
     every first in 0..last {
       if is_link(tests[first].name, tests[last].name, chains) {

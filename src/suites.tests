@@ -43,8 +43,8 @@ fn awkward_name(number: Int) -> Name {
   }
 }
 
-// A suite with exactly `group_count` tests or chains. Drawn lists are seldom this long.
-pub fn seeded(seed: u64, group_count: Size) -> Input {
+// A suite with exactly `bundle_count` bundles. Drawn lists are seldom this long.
+pub fn seeded(seed: u64, bundle_count: Size) -> Input {
   var rng = random.new(seed)
   longest_ms = 10.pow(1 + rng.below(4))
   fixtures = List.filled_by(rng.below(6), at => Fixture {
@@ -53,7 +53,7 @@ pub fn seeded(seed: u64, group_count: Size) -> Input {
   })
 
   var given = Input { fixtures, tests: [] }
-  for _ in 0..group_count {
+  for _ in 0..bundle_count {
     var chain = List<Name>()
     for _ in 0..max(rng.below(6) - 2, 1) {
       name = awkward_name(given.tests.size)
@@ -121,16 +121,17 @@ pub fn model_shard_ms(given: Input, names: [Name]) -> Int {
     + model_fixtures(given, names).sum(fixture => fixture.setup_ms)
 }
 
-// The groups of tests that have to share a worker, each sorted by name.
-pub fn model_groups(given: Input) -> List<List<Name>> {
-  var groups: List<List<Name>> = given.tests.map(test => [test.name])
+// The tests that chains join, or a test that's in no chain. Each bundle is sorted by name.
+pub fn model_bundles(given: Input) -> List<List<Name>> {
+  var bundles: List<List<Name>> = given.tests.map(test => [test.name])
   for chain in given.chains {
-    joined = groups.filter(group => group.any(name => chain.has(name))).flat_map(group => group)
-    groups.retain(group => not group.any(name => chain.has(name)))
-    if not joined.is_empty() { groups.push(joined.sorted()) }
+    joined =
+      bundles.filter(bundle => bundle.any(name => chain.has(name))).flat_map(bundle => bundle)
+    bundles.retain(bundle => not bundle.any(name => chain.has(name)))
+    if not joined.is_empty() { bundles.push(joined.sorted()) }
   }
 
-  groups.sorted()
+  bundles.sorted()
 }
 
 data Share { ms: Int, fixtures: List<Fixture> }
@@ -139,23 +140,23 @@ fn Share.total_ms(self) -> Int { @ms + @fixtures.sum(fixture => fixture.setup_ms
 
 // True if any way to share the suite among the workers takes at most `limit_ms`.
 pub fn can_finish_within(limit_ms: Int, given: Input, workers: Size) -> Bool {
-  groups = model_groups(given).map(names => Share {
+  bundles = model_bundles(given).map(names => Share {
     ms: names.sum(name => model_test_ms(given, name)),
     fixtures: model_fixtures(given, names),
   })
 
-  limit_ms >= 0 and can_add(groups.sorted_by(group => -group.total_ms()), [], workers, limit_ms)
+  limit_ms >= 0 and can_add(bundles.sorted_by(bundle => -bundle.total_ms()), [], workers, limit_ms)
 }
 
-// Tries the first group with each busy worker and with one idle one, and then does the rest.
-fn can_add(groups: [Share], busy: [Share], workers: Size, limit_ms: Int) -> Bool {
-  group = groups.first() else return true
+// Tries the first bundle with each busy worker and with one idle one, and then does the rest.
+fn can_add(bundles: [Share], busy: [Share], workers: Size, limit_ms: Int) -> Bool {
+  bundle = bundles.first() else return true
   for at in 0..min(busy.size + 1, workers) {
     var shares = copy busy
     shares.grow_to(at + 1, Share { ms: 0, fixtures: [] })
-    shares[at].ms += group.ms
-    for fixture in group.fixtures { shares[at].fixtures.push_unique(fixture) }
-    if shares[at].total_ms() <= limit_ms and can_add(groups[1..], shares, workers, limit_ms) {
+    shares[at].ms += bundle.ms
+    for fixture in bundle.fixtures { shares[at].fixtures.push_unique(fixture) }
+    if shares[at].total_ms() <= limit_ms and can_add(bundles[1..], shares, workers, limit_ms) {
       return true
     }
   }

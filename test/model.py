@@ -35,13 +35,13 @@ def predict(suite):
 
 
 def bundles_of(suite):
-    """The time and the fixtures of each test or chain. These suites' chains don't overlap."""
+    """The time and the fixtures of each bundle. These suites' chains don't overlap."""
     test_ms = predict(suite)
     needs = {test["name"]: test["fixtures"] for test in suite["tests"]}
     chained = {name for chain in suite["chains"] for name in chain}
-    groups = suite["chains"] + [[name] for name in needs if name not in chained]
-    return [(sum(test_ms[name] for name in group), {each for name in group for each in needs[name]})
-            for group in groups]
+    bundles = suite["chains"] + [[name] for name in needs if name not in chained]
+    return [(sum(test_ms[name] for name in bundle), {each for name in bundle for each in needs[name]})
+            for bundle in bundles]
 
 
 def plain_plan_ms(suite, bundles, workers):

@@ -83,11 +83,11 @@ proof fn bundle_is_joined(tests: [Test], suite: Suite, chains: [Chain]) {
   claim are_all_joined(tests.map(test => test.name), chains)
 }
 
-proof fn bundles_are_blocks(tests: [Test], suite: Suite, chains: [Chain]) {
+proof fn shard_keeps_neighbors(tests: [Test], suite: Suite, chains: [Chain]) {
   require is_in_order(tests), every test in tests { suite.tests.has(test) }
   require places_keep_chains(suite.tests, chains), bundles_only_chains(suite.tests, chains)
   require places_keep_neighbors(suite.tests, chains), tests.all_distinct(test => test.name)
-  claim keeps_blocks(tests, chains)
+  claim keeps_neighbors(tests, chains)
 }
 
 proof fn only_one_bundle_is_unpartable(shard: Shard, suite: Suite) {

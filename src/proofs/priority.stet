@@ -30,15 +30,15 @@ proof fn priorities_keep_links(
 }
 
 // A test that ends up between two chained ones has their priority, so it was between them already.
-proof fn priorities_keep_blocks(
+proof fn priorities_keep_neighbors(
   ordered: [Test],
   usual: [Test],
   chains: [Chain],
   failures: Failures,
 ) {
   require is_permutation(ordered, usual), is_by_priority(ordered, usual, chains, failures)
-  require usual.all_distinct(test => test.name), keeps_blocks(usual, chains)
-  claim keeps_blocks(ordered, chains)
+  require usual.all_distinct(test => test.name), keeps_neighbors(usual, chains)
+  claim keeps_neighbors(ordered, chains)
 }
 
 proof fn priorities_keep_chains(ordered: Plan, usual: Plan, chains: [Chain], failures: Failures) {
@@ -46,14 +46,14 @@ proof fn priorities_keep_chains(ordered: Plan, usual: Plan, chains: [Chain], fai
   require keeps_chains(usual.shards, chains)
   require every shard in usual.shards { is_placed_by(chains, shard.tests) }
   claim keeps_chains(ordered.shards, chains)
-  claim every shard in ordered.shards { keeps_blocks(shard.tests, chains) }
+  claim every shard in ordered.shards { keeps_neighbors(shard.tests, chains) }
 
   prove every at, shard in ordered.shards { links_go_forward(shard.tests, chains) } by {
     priorities_keep_links(shard.tests, usual.shards[at].tests, chains, failures)
   }
 
-  prove every at, shard in ordered.shards { keeps_blocks(shard.tests, chains) } by {
-    priorities_keep_blocks(shard.tests, usual.shards[at].tests, chains, failures)
+  prove every at, shard in ordered.shards { keeps_neighbors(shard.tests, chains) } by {
+    priorities_keep_neighbors(shard.tests, usual.shards[at].tests, chains, failures)
   }
 }
 
