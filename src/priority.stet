@@ -4,8 +4,11 @@ part proofs/priority
 import ./chains { are_joined, is_link }
 import ./history { Failures, failures_of }
 import ./input { Chain, Name }
-import ./plan { Plan, Shard, keeps_neighbors, keeps_chains }
+import ./plan { Plan, Shard, keeps_chains, keeps_neighbors }
 import ./suite { Test, bundles_only_chains, places_keep_chains }
+
+// For each test, the most failures that any one test of its bundle has.
+type Priorities = Map<Text, Int>
 
 // Only the claims read `chains`. The tests' places already say which of them are joined.
 pub fn failed_first(planned: Plan, chains: [Chain], failures: Failures) -> Plan {
@@ -17,15 +20,18 @@ pub fn failed_first(planned: Plan, chains: [Chain], failures: Failures) -> Plan 
 
   // Unless a test is chained to one that failed more or less often, the failures alone decide.
   claim if chained_tests_tie(failures, chains) {
-    every at, shard in planned.shards { is_ranked(result.shards[at].tests, shard.tests, failures) }
+    every at, shard in planned.shards {
+      is_by_failures(result.shards[at].tests, shard.tests, failures)
+    }
   }
 
-  claim if (every name: Name { failures_of(name, failures) == 0 }) { result == planned }
+  claim if has_no_failures(failures) { result == planned }
 
   shards = planned.shards.map(shard => Shard { ..shard, tests: by_priority(shard.tests, failures) })
   ordered = Plan { ..planned, shards }
   proof priorities_keep_chains(ordered, planned, chains, failures)
-  proof only_a_clash_overrules_failures(ordered, planned, chains, failures)
+  proof failures_decide_if_chained_tests_tie(ordered, planned, chains, failures)
+  proof no_failures_move_nothing(ordered, planned, chains, failures)
   ordered
 }
 
@@ -36,20 +42,19 @@ fn by_priority(tests: [Test], failures: Failures) -> List<Test> {
     if is_placed_by(chains, tests) { is_by_priority(result, tests, chains, failures) }
   }
 
-  priority = priorities(tests, failures)
-  ordered = tests.sorted_by(test => -priority[test.name])
+  priorities = priorities_for(tests, failures)
+  ordered = tests.sorted_by(test => -priorities[test.name])
   prove every chains: List<Chain> {
     if is_placed_by(chains, tests) { is_by_priority(ordered, tests, chains, failures) }
   } by {
-    prove are_priorities(priority, tests, chains, failures)
-    prove is_ranked(ordered, tests, priority)
+    prove are_priorities(priorities, tests, chains, failures)
+    prove is_ranked(ordered, tests, name => priority_of(name, priorities))
   }
 
   ordered
 }
 
-// A test's priority is the most failures that any one test of its bundle has.
-fn priorities(tests: [Test], failures: Failures) -> Map<Text, Int> {
+fn priorities_for(tests: [Test], failures: Failures) -> Priorities {
   claim every test in tests { result.has(test.name) }
   claim if tests.all_distinct(test => test.name) {
     every test in tests {
@@ -106,24 +111,31 @@ spec fn is_by_priority(
   chains: [Chain],
   failures: Failures,
 ) -> Bool {
-  any priority: Failures {
-    are_priorities(priority, usual, chains, failures) and is_ranked(ordered, usual, priority)
+  any priorities: Priorities {
+    are_priorities(priorities, usual, chains, failures)
+      and is_ranked(ordered, usual, name => priority_of(name, priorities))
   }
 }
 
-// Each is the most failures that any one test in its bundle has: chained tests have the same
-// priority, which is no less than their own failures, and is the failures of a test that's joined.
+spec fn is_by_failures(ordered: [Test], usual: [Test], failures: Failures) -> Bool {
+  is_ranked(ordered, usual, name => failures_of(name, failures))
+}
+
+spec fn priority_of(test: Text, priorities: Priorities) -> Int { priorities.get(test) else 0 }
+
+// This says what priorities are from the chains alone: chained tests have the same priority, which
+// is no less than their own failures, and is the failures of a test that's joined to them.
 spec fn are_priorities(
-  priority: Failures,
+  priorities: Priorities,
   tests: [Test],
   chains: [Chain],
   failures: Failures,
 ) -> Bool {
   every test in tests {
-    own = failures_of(test.name, priority)
+    own = priority_of(test.name, priorities)
     own >= failures_of(test.name, failures)
       and (every next in tests {
-        if is_link(test.name, next.name, chains) { own == failures_of(next.name, priority) }
+        if is_link(test.name, next.name, chains) { own == priority_of(next.name, priorities) }
       })
       and any other in tests {
         are_joined(test.name, other.name, chains) and own == failures_of(other.name, failures)
@@ -131,14 +143,18 @@ spec fn are_priorities(
   }
 }
 
-// The highest counts come first, and ties are in their usual order.
-spec fn is_ranked(ordered: [Test], usual: [Test], counts: Failures) -> Bool {
+// The highest scores come first, and ties are in their usual order.
+spec fn is_ranked(ordered: [Test], usual: [Test], score: fn(Name) -> Int) -> Bool {
   every later in 0..ordered.size {
     every at in 0..later {
-      lead = failures_of(ordered[at].name, counts) - failures_of(ordered[later].name, counts)
+      lead = score(ordered[at].name) - score(ordered[later].name)
       lead > 0 or (lead == 0 and appears_before(usual, ordered[at], ordered[later]))
     }
   }
+}
+
+spec fn has_no_failures(failures: Failures) -> Bool {
+  every name: Name { failures_of(name, failures) == 0 }
 }
 
 spec fn chained_tests_tie(failures: Failures, chains: [Chain]) -> Bool {

@@ -57,36 +57,35 @@ proof fn priorities_keep_chains(ordered: Plan, usual: Plan, chains: [Chain], fai
   }
 }
 
-proof fn ties_move_nothing(ordered: [Test], usual: [Test], failures: Failures) {
-  require is_permutation(ordered, usual), is_ranked(ordered, usual, failures)
-  require usual.all_distinct(test => test.name),
-    every name: Name { failures_of(name, failures) == 0 }
-  claim identical(ordered, usual)
-
-  permutation_sorted(usual, ordered, (a, b) => appears_before(usual, a, b))
-}
-
-proof fn only_a_clash_overrules_failures(
+proof fn failures_decide_if_chained_tests_tie(
   ordered: Plan,
   usual: Plan,
   chains: [Chain],
   failures: Failures,
 ) {
   require only_reorders(ordered, usual), is_failed_first(ordered, usual, chains, failures)
-  require every shard in usual.shards { shard.tests.all_distinct(test => test.name) }
   claim if chained_tests_tie(failures, chains) {
-    every at, shard in usual.shards { is_ranked(ordered.shards[at].tests, shard.tests, failures) }
-  }
-
-  claim if (every name: Name { failures_of(name, failures) == 0 }) { ordered == usual }
-
-  if chained_tests_tie(failures, chains) {
-    prove every at, shard in usual.shards {
-      is_ranked(ordered.shards[at].tests, shard.tests, failures)
+    every at, shard in usual.shards {
+      is_by_failures(ordered.shards[at].tests, shard.tests, failures)
     }
   }
+}
 
-  if (every name: Name { failures_of(name, failures) == 0 }) {
+proof fn ties_move_nothing(ordered: [Test], usual: [Test], failures: Failures) {
+  require is_permutation(ordered, usual), is_by_failures(ordered, usual, failures)
+  require usual.all_distinct(test => test.name), has_no_failures(failures)
+  claim identical(ordered, usual)
+
+  permutation_sorted(usual, ordered, (a, b) => appears_before(usual, a, b))
+}
+
+proof fn no_failures_move_nothing(ordered: Plan, usual: Plan, chains: [Chain], failures: Failures) {
+  require only_reorders(ordered, usual), is_failed_first(ordered, usual, chains, failures)
+  require every shard in usual.shards { shard.tests.all_distinct(test => test.name) }
+  claim if has_no_failures(failures) { ordered == usual }
+
+  if has_no_failures(failures) {
+    failures_decide_if_chained_tests_tie(ordered, usual, chains, failures)
     prove every at, shard in usual.shards { ordered.shards[at] == shard } by {
       ties_move_nothing(ordered.shards[at].tests, shard.tests, failures)
     }
