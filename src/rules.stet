@@ -1,4 +1,4 @@
-// The terms that a plan's claims are written in. None of this runs.
+// The terms in which a user is promised things about a plan. None of this runs.
 part of plan
 
 pub spec fn times_run(shards: [Shard], name: Name) -> Int {
@@ -80,11 +80,6 @@ spec fn are_all_joined(names: [Name], chains: [Chain]) -> Bool {
   }
 }
 
-spec fn is_bundle(names: [Name], number: Int, ms: Int, suite: Suite) -> Bool {
-  is_permutation(names, tests_of(number, suite.tests).map(test => test.name))
-    and true_ms(tests_of(number, suite.tests), suite.fixtures) == ms
-}
-
 spec fn lists_its_fixtures(shard: Shard, fixtures: [Fixture]) -> Bool {
   is_permutation(shard.fixtures, fixtures.filter(fixture => is_needed(fixture, shard.tests)))
 }
@@ -98,74 +93,6 @@ spec fn is_slowest_first(shards: [Shard]) -> Bool {
   every at in 1..shards.size { shards[at - 1].predicted_ms >= shards[at].predicted_ms }
 }
 
-// Tests of one bundle are on one shard, in the order of their turns.
-spec fn keeps_places(shards: [Shard]) -> Bool {
-  every one, shard in shards {
-    every other, other_shard in shards {
-      every at, a in shard.tests {
-        every later, b in other_shard.tests {
-          if a.place.is_before(b.place) { one == other and at < later }
-        }
-      }
-    }
-  }
-}
-
-// By bundle, and within a bundle by turn.
-spec fn is_in_order(tests: [Test]) -> Bool {
-  every later in 0..tests.size {
-    every at in 0..later {
-      tests[at].place.bundle <= tests[later].place.bundle
-        and not tests[later].place.is_before(tests[at].place)
-    }
-  }
-}
-
-spec fn is_one_bundle(tests: [Test]) -> Bool {
-  every a in tests {
-    every b in tests { a.place.bundle == b.place.bundle }
-  }
-}
-
-spec fn share_no_bundle(one: Shard, other: Shard) -> Bool {
-  every a in one.tests {
-    every b in other.tests { a.place.bundle != b.place.bundle }
-  }
-}
-
-spec fn is_sound(shard: Shard, suite: Suite) -> Bool {
-  is_in_order(shard.tests)
-    and (every test in shard.tests { suite.tests.has(test) })
-    and shard.predicted_ms == true_ms(shard.tests, suite.fixtures)
-    and lists_its_fixtures(shard, suite.fixtures)
-}
-
-spec fn keeps_bundles(shards: [Shard]) -> Bool {
-  every one in 0..shards.size {
-    every other in 0..shards.size { one == other or share_no_bundle(shards[one], shards[other]) }
-  }
-}
-
-// Each test is on one sound shard, with the rest of its bundle.
-spec fn divides(shards: [Shard], suite: Suite) -> Bool {
-  (every name: Name {
-    times_run(shards, name) == suite.tests.count(test => test.name == name)
-  })
-    and (every shard in shards { is_sound(shard, suite) })
-    and keeps_bundles(shards)
-}
-
-spec fn wastes_no_worker(shards: [Shard]) -> Bool {
-  shards.all(shard => shard.tests.size > 0) or shards.all(shard => is_one_bundle(shard.tests))
-}
-
 spec fn ends_within(ms: Int, shards: [Shard]) -> Bool {
   every shard in shards { shard.predicted_ms <= ms }
-}
-
-spec fn are_halves(first: Shard, second: Shard, whole: Shard, suite: Suite) -> Bool {
-  identical(first.tests + second.tests, whole.tests)
-    and is_sound(first, suite)
-    and is_sound(second, suite)
-    and share_no_bundle(first, second)
 }

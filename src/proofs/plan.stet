@@ -1,5 +1,78 @@
-// Lemmas about plans.
+// Lemmas about plans, and the terms that only their proofs use.
 part of plan
+
+spec fn is_bundle(names: [Name], number: Int, ms: Int, suite: Suite) -> Bool {
+  is_permutation(names, tests_of(number, suite.tests).map(test => test.name))
+    and true_ms(tests_of(number, suite.tests), suite.fixtures) == ms
+}
+
+// Tests of one bundle are on one shard, in the order of their turns.
+spec fn keeps_places(shards: [Shard]) -> Bool {
+  every one, shard in shards {
+    every other, other_shard in shards {
+      every at, a in shard.tests {
+        every later, b in other_shard.tests {
+          if a.place.is_before(b.place) { one == other and at < later }
+        }
+      }
+    }
+  }
+}
+
+// By bundle, and within a bundle by turn.
+spec fn is_in_order(tests: [Test]) -> Bool {
+  every later in 0..tests.size {
+    every at in 0..later {
+      tests[at].place.bundle <= tests[later].place.bundle
+        and not tests[later].place.is_before(tests[at].place)
+    }
+  }
+}
+
+spec fn is_one_bundle(tests: [Test]) -> Bool {
+  every a in tests {
+    every b in tests { a.place.bundle == b.place.bundle }
+  }
+}
+
+spec fn share_no_bundle(one: Shard, other: Shard) -> Bool {
+  every a in one.tests {
+    every b in other.tests { a.place.bundle != b.place.bundle }
+  }
+}
+
+spec fn is_sound(shard: Shard, suite: Suite) -> Bool {
+  is_in_order(shard.tests)
+    and (every test in shard.tests { suite.tests.has(test) })
+    and shard.predicted_ms == true_ms(shard.tests, suite.fixtures)
+    and lists_its_fixtures(shard, suite.fixtures)
+}
+
+spec fn keeps_bundles(shards: [Shard]) -> Bool {
+  every one in 0..shards.size {
+    every other in 0..shards.size { one == other or share_no_bundle(shards[one], shards[other]) }
+  }
+}
+
+// Each test is on one sound shard, with the rest of its bundle.
+spec fn divides(shards: [Shard], suite: Suite) -> Bool {
+  (every name: Name {
+    times_run(shards, name) == suite.tests.count(test => test.name == name)
+  })
+    and (every shard in shards { is_sound(shard, suite) })
+    and keeps_bundles(shards)
+}
+
+spec fn wastes_no_worker(shards: [Shard]) -> Bool {
+  shards.all(shard => shard.tests.size > 0) or shards.all(shard => is_one_bundle(shard.tests))
+}
+
+spec fn are_halves(first: Shard, second: Shard, whole: Shard, suite: Suite) -> Bool {
+  identical(first.tests + second.tests, whole.tests)
+    and is_sound(first, suite)
+    and is_sound(second, suite)
+    and share_no_bundle(first, second)
+}
 
 pub proof fn shard_has_no_repeats(shards: [Shard], number: Int) {
   require 0 <= number < shards.size, every name: Name { times_run(shards, name) <= 1 }
