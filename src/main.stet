@@ -141,10 +141,7 @@ fn plan_to_run(loaded: Loaded, options: Options) -> Plan {
   planned = plan.plan_for(loaded.given, options.workers)
   if not options.failed_first { return planned }
 
-  prove every at, shard in planned.shards { shard.tests.all_distinct(test => test.name) } by {
-    plan.shard_has_no_repeats(planned.shards, at)
-  }
-
+  proof plan.shards_are_placed_by_chains(loaded.given, options.workers)
   priority.failed_first(planned, loaded.given.chains, loaded.past.failures)
 }
 

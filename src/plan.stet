@@ -30,18 +30,13 @@ pub data Plan {
   bottleneck: List<Name>?,
 }
 
+// These claims, and the two lemmas below, are what a user is promised. rules.stet has their terms.
 pub fn plan_for(given: Input, workers: Workers) -> Plan {
   // A suite is refused if it has a mistake, and never otherwise.
   claim succeeds == validity.is_valid(given)
 
-  claim if succeeds { result.shards.size == workers }
-  claim if succeeds { given.tests.all_distinct(test => test.name) }
-
-  // Every test runs exactly once, and nothing else runs.
   claim if succeeds {
-    every name: Name {
-      times_run(result.shards, name) == Int(given.tests.any(test => test.name == name))
-    }
+    result.shards.size == workers and runs_each_test_once(result.shards, given)
   }
 
   claim if succeeds { keeps_chains(result.shards, given.chains) }
@@ -49,110 +44,23 @@ pub fn plan_for(given: Input, workers: Workers) -> Plan {
     every shard in result.shards { keeps_neighbors(shard.tests, given.chains) }
   }
 
-  // The tests of a shard have the same bundle just if chains join them.
+  claim if succeeds { uses_every_worker_it_can(result.shards, given.chains) }
   claim if succeeds {
-    every shard in result.shards {
-      places_keep_chains(shard.tests, given.chains)
-        and bundles_only_chains(shard.tests, given.chains)
-    }
-  }
-
-  // No worker is idle while another has tests that could be parted without breaking a chain.
-  claim if succeeds and result.shards.any(shard => shard.tests.is_empty()) {
-    every shard in result.shards {
-      are_all_joined(shard.tests.map(test => test.name), given.chains)
-    }
-  }
-
-  // No fixture is listed twice, so each is counted once, if one of the shard's tests needs it.
-  claim if succeeds { given.fixtures.all_distinct(fixture => fixture.name) }
-  claim if succeeds {
-    every shard in result.shards { shard.predicted_ms == true_ms(shard.tests, given.fixtures) }
-  }
-
-  claim if succeeds {
-    every shard in result.shards { lists_its_fixtures(shard, given.fixtures) }
-  }
-
-  // The times and fixtures that those sums use come from what the user gave.
-  claim if succeeds {
-    every shard in result.shards {
-      every test in shard.tests { is_as_given(test, given) }
-    }
-  }
-
-  // No test is free.
-  claim if succeeds {
-    every shard in result.shards {
-      every test in shard.tests { test.ms >= 1 }
-    }
-  }
-
-  claim if succeeds {
-    every shard in result.shards {
-      shard.predicted_ms == alone_ms(shard.tests.map(test => test.name), given)
-    }
+    every shard in result.shards { is_timed_as_given(shard, given) }
   }
 
   claim if succeeds { is_slowest(result.predicted_ms, result.shards) }
   claim if succeeds { is_slowest_first(result.shards) }
-
   claim if succeeds and result.bottleneck is some(names) {
     is_bottleneck(names, result.predicted_ms, given)
   }
 
-  normalized = given.normalized()
-  proof validity.normalizing_keeps_validity(given, normalized)
-  suite = Suite(normalized)
-  prove bundles_only_chains(suite.tests, given.chains) by {
-    chains.order_keeps_joins(normalized.chains, given.chains)
-  }
-
-  prove every name: Name {
-    suite.tests.count(test => test.name == name) == Int(given.tests.any(test => test.name == name))
-  } by {
-    prove normalized.tests.any(test => test.name == name)
-      == given.tests.any(test => test.name == name)
-  }
-
-  spec tidied = given.tests.map(test => test.normalized())
-  proof estimate.normalizing_keeps_estimates(given.tests, tidied, normalized.tests)
-  prove every at, test in suite.tests { is_as_given(test, given) } by {
-    prove tidied.has(normalized.tests[at])
-  }
-
+  suite = suite_for(given)
   planned = Plan(suite, workers)
-  prove every at, shard in planned.shards {
-    shard.predicted_ms == alone_ms(shard.tests.map(test => test.name), given)
-  } by {
-    shard_has_no_repeats(planned.shards, at)
-    time_is_as_given(shard.tests, given)
-  }
-
-  prove every shard in planned.shards {
-    if is_one_bundle(shard.tests) {
-      are_all_joined(shard.tests.map(test => test.name), given.chains)
-    }
-  } by {
-    bundle_is_joined(shard.tests, suite, given.chains)
-  }
-
-  prove places_keep_neighbors(suite.tests, given.chains)
-  prove every at, shard in planned.shards { keeps_neighbors(shard.tests, given.chains) } by {
-    shard_has_no_repeats(planned.shards, at)
-    shard_keeps_neighbors(shard.tests, suite, given.chains)
-  }
-
-  prove every number: Size {
-    if planned.bottleneck is some(names) and is_bundle(names, number, planned.predicted_ms, suite) {
-      is_bottleneck(names, planned.predicted_ms, given)
-    }
-  } by {
-    if planned.bottleneck is some(names) {
-      bundle_is_bottleneck(names, number, planned.predicted_ms, suite, given)
-    }
-  }
-
+  proof division_keeps_chains(planned.shards, suite, given)
+  proof division_is_timed_as_given(planned.shards, suite, given)
+  proof division_uses_its_workers(planned.shards, suite, given)
+  proof bottleneck_is_as_given(planned, suite, given)
   planned
 }
 
@@ -177,16 +85,40 @@ pub proof fn no_plan_beats_a_bottleneck(given: Input, workers: Workers, other_wo
   }
 }
 
-fn Plan.new(suite: Suite, workers: Workers) -> Plan {
-  claim result.shards.size == workers, is_slowest(result.predicted_ms, result.shards)
-  claim every name: Name {
-    times_run(result.shards, name) == suite.tests.count(test => test.name == name)
+// The input is sorted first, so that no later step can depend on the order that it came in.
+fn suite_for(given: Input) -> Suite {
+  claim succeeds == validity.is_valid(given)
+  claim if succeeds { stands_for(result, given) }
+
+  normalized = given.normalized()
+  proof validity.normalizing_keeps_validity(given, normalized)
+  suite = Suite(normalized)
+  prove bundles_only_chains(suite.tests, given.chains) by {
+    chains.order_keeps_joins(normalized.chains, given.chains)
   }
 
-  claim keeps_places(result.shards),
-    wastes_no_worker(result.shards),
-    is_slowest_first(result.shards)
-  claim every shard in result.shards { is_sound(shard, suite) }
+  prove every name: Name {
+    suite.tests.count(test => test.name == name) == Int(given.tests.any(test => test.name == name))
+  } by {
+    prove normalized.tests.any(test => test.name == name)
+      == given.tests.any(test => test.name == name)
+  }
+
+  spec tidied = given.tests.map(test => test.normalized())
+  proof estimate.normalizing_keeps_estimates(given.tests, tidied, normalized.tests)
+  prove every at, test in suite.tests { is_as_given(test, given) } by {
+    prove tidied.has(normalized.tests[at])
+  }
+
+  prove places_keep_neighbors(suite.tests, given.chains)
+  suite
+}
+
+fn Plan.new(suite: Suite, workers: Workers) -> Plan {
+  claim result.shards.size == workers,
+    divides(result.shards, suite),
+    wastes_no_worker(result.shards)
+  claim is_slowest(result.predicted_ms, result.shards), is_slowest_first(result.shards)
   claim if result.bottleneck is some(names) {
     any number: Size { is_bundle(names, number, result.predicted_ms, suite) }
   }
@@ -202,7 +134,6 @@ fn Plan.new(suite: Suite, workers: Workers) -> Plan {
   spec unsorted = shards
   shards.sort_by(shard => -shard.predicted_ms)
   proof order_keeps_division(unsorted, shards, suite)
-  proof division_keeps_places(shards, suite)
 
   predicted_ms = shards.map(shard => shard.predicted_ms).max() else 0
   Plan { shards, predicted_ms, bottleneck: find_bottleneck(suite, work, predicted_ms) }

@@ -4,8 +4,8 @@ part proofs/priority
 import ./chains { are_joined, is_link }
 import ./history { Failures, failures_of }
 import ./input { Chain, Name }
-import ./plan { Plan, Shard, keeps_chains, keeps_neighbors }
-import ./suite { Test, bundles_only_chains, places_keep_chains }
+import ./plan { Plan, Shard, is_placed_by, keeps_chains, keeps_neighbors }
+import ./suite { Test }
 
 // For each test, the most failures that any one test of its bundle has.
 type Priorities = Map<Text, Int>
@@ -72,14 +72,6 @@ fn priorities_for(tests: [Test], failures: Failures) -> Priorities {
   }
 
   Map.of(tests, test => (Text(test.name), most[test.place.bundle]))
-}
-
-// A shard's tests, as planning a suite with these chains leaves them.
-spec fn is_placed_by(chains: [Chain], tests: [Test]) -> Bool {
-  tests.all_distinct(test => test.name)
-    and places_keep_chains(tests, chains)
-    and bundles_only_chains(tests, chains)
-    and keeps_neighbors(tests, chains)
 }
 
 // The plans differ in nothing but the order of each shard's tests.

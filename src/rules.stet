@@ -1,7 +1,14 @@
 // The terms in which a user is promised things about a plan. None of this runs.
 part of plan
 
-pub spec fn times_run(shards: [Shard], name: Name) -> Int {
+// Every test runs exactly once, and nothing else runs.
+spec fn runs_each_test_once(shards: [Shard], given: Input) -> Bool {
+  every name: Name {
+    times_run(shards, name) == Int(given.tests.any(test => test.name == name))
+  }
+}
+
+spec fn times_run(shards: [Shard], name: Name) -> Int {
   shards.sum(shard => shard.tests.count(test => test.name == name))
 }
 
@@ -37,6 +44,20 @@ pub spec fn keeps_neighbors(tests: [Test], chains: [Chain]) -> Bool {
   }
 }
 
+// No worker is idle while another has tests that could be parted without breaking a chain.
+spec fn uses_every_worker_it_can(shards: [Shard], chains: [Chain]) -> Bool {
+  shards.all(shard => shard.tests.size > 0)
+    or every shard in shards { are_all_joined(shard.tests.map(test => test.name), chains) }
+}
+
+// The shard's time, its tests' times and its fixtures all follow from what the user gave.
+spec fn is_timed_as_given(shard: Shard, given: Input) -> Bool {
+  shard.predicted_ms == alone_ms(shard.tests.map(test => test.name), given)
+    and (every test in shard.tests { is_as_given(test, given) })
+    and lists_its_fixtures(shard, given.fixtures)
+}
+
+// No test is free, since `expected_ms` is at least 1.
 spec fn is_as_given(test: Test, given: Input) -> Bool {
   any listed in given.tests {
     listed.name == test.name
@@ -46,7 +67,8 @@ spec fn is_as_given(test: Test, given: Input) -> Bool {
   }
 }
 
-// How long the tests with these names take on one shard, worked out from what the user gave.
+// How long the tests with these names take on one shard, worked out from what the user gave. A
+// valid suite lists no test or fixture twice, so each is counted once.
 pub spec fn alone_ms(names: [Name], given: Input) -> Int {
   named_tests_ms(names, given) + given.fixtures.sum(fixture => {
     if is_needed_by(names, fixture, given) { fixture.setup_ms } else { 0 }

@@ -1,6 +1,28 @@
 // Lemmas about plans, and the terms that only their proofs use.
 part of plan
 
+// The suite has the tests, times and fixtures that the user gave, and its places follow the chains.
+spec fn stands_for(suite: Suite, given: Input) -> Bool {
+  given.tests.all_distinct(test => test.name)
+    and (every name: Name {
+      suite.tests.count(test => test.name == name)
+        == Int(given.tests.any(test => test.name == name))
+    })
+    and (every test in suite.tests { is_as_given(test, given) })
+    and is_permutation(suite.fixtures, given.fixtures)
+    and places_keep_chains(suite.tests, given.chains)
+    and places_keep_neighbors(suite.tests, given.chains)
+    and bundles_only_chains(suite.tests, given.chains)
+}
+
+// A shard's tests, as planning a suite with these chains leaves them.
+pub spec fn is_placed_by(chains: [Chain], tests: [Test]) -> Bool {
+  tests.all_distinct(test => test.name)
+    and places_keep_chains(tests, chains)
+    and bundles_only_chains(tests, chains)
+    and keeps_neighbors(tests, chains)
+}
+
 spec fn is_bundle(names: [Name], number: Int, ms: Int, suite: Suite) -> Bool {
   is_permutation(names, tests_of(number, suite.tests).map(test => test.name))
     and true_ms(tests_of(number, suite.tests), suite.fixtures) == ms
@@ -74,7 +96,63 @@ spec fn are_halves(first: Shard, second: Shard, whole: Shard, suite: Suite) -> B
     and share_no_bundle(first, second)
 }
 
-pub proof fn shard_has_no_repeats(shards: [Shard], number: Int) {
+// priority.stet needs this, since it goes by the tests' places and not by the chains.
+pub proof fn shards_are_placed_by_chains(given: Input, workers: Workers) {
+  claim if plan_for(given, workers) returns planned {
+    every shard in planned.shards { is_placed_by(given.chains, shard.tests) }
+  }
+
+  if suite_for(given) returns suite and plan_for(given, workers) returns planned {
+    division_keeps_chains(planned.shards, suite, given)
+  }
+}
+
+proof fn division_keeps_chains(shards: [Shard], suite: Suite, given: Input) {
+  require divides(shards, suite), stands_for(suite, given)
+  claim keeps_chains(shards, given.chains)
+  claim every at, shard in shards { is_placed_by(given.chains, shard.tests) } by {
+    shard_has_no_repeats(shards, at)
+    shard_keeps_neighbors(shard.tests, suite, given.chains)
+  }
+
+  division_keeps_places(shards, suite)
+}
+
+proof fn division_is_timed_as_given(shards: [Shard], suite: Suite, given: Input) {
+  require divides(shards, suite), stands_for(suite, given)
+  claim every at, shard in shards { is_timed_as_given(shard, given) } by {
+    shard_has_no_repeats(shards, at)
+    time_is_as_given(shard.tests, given)
+  }
+}
+
+proof fn division_uses_its_workers(shards: [Shard], suite: Suite, given: Input) {
+  require divides(shards, suite), stands_for(suite, given), wastes_no_worker(shards)
+  claim uses_every_worker_it_can(shards, given.chains)
+
+  prove every shard in shards {
+    if is_one_bundle(shard.tests) {
+      are_all_joined(shard.tests.map(test => test.name), given.chains)
+    }
+  } by {
+    bundle_is_joined(shard.tests, suite, given.chains)
+  }
+}
+
+proof fn bottleneck_is_as_given(planned: Plan, suite: Suite, given: Input) {
+  require stands_for(suite, given)
+  claim every number: Size {
+    if planned.bottleneck is some(names) and is_bundle(names, number, planned.predicted_ms, suite) {
+      is_bottleneck(names, planned.predicted_ms, given)
+    }
+  } by {
+    if planned.bottleneck is some(names) {
+      bundle_is_bottleneck(names, number, planned.predicted_ms, suite, given)
+    }
+  }
+}
+
+proof fn shard_has_no_repeats(shards: [Shard], number: Int) {
   require 0 <= number < shards.size, every name: Name { times_run(shards, name) <= 1 }
   claim shards[number].tests.all_distinct(test => test.name)
 }
@@ -132,10 +210,7 @@ proof fn more_tests_take_longer(few: [Name], more: [Name], given: Input) {
 proof fn some_shard_has_the_bottleneck(names: [Name], ms: Int, shards: [Shard], given: Input) {
   require is_bottleneck(names, ms, given), keeps_chains(shards, given.chains), shards.size > 0
   require chains.are_listed(given.chains, given.tests.map(test => test.name))
-  require every name: Name {
-    times_run(shards, name) == Int(given.tests.any(test => test.name == name))
-  }
-
+  require runs_each_test_once(shards, given)
   claim any shard in shards { alone_ms(shard.tests.map(test => test.name), given) >= ms }
 
   prove every listed in given.tests {
