@@ -1,5 +1,6 @@
-import ./samples { HandCount }
-import ./suites { SampleInput, model_bundles, model_shard_ms }
+import ./helpers/inputs { SampleInput }
+import ./helpers/model { model_bundles, model_shard_ms }
+import ./helpers/workloads { HandCount }
 
 fn advice_for(given: Input, workers: Size) -> Advice { advise(given, plan_for(given, workers)) }
 

@@ -1,4 +1,4 @@
-import ./samples { Sample, copies }
+import ./helpers/workloads { Sample, copies }
 
 test "a package's fixtures are neighbors, despite a slower database and a stray test" {
   // Fixture 0 is the database. One package has 1, 3 and 5, and the other has 2, 4 and 6.

@@ -1,4 +1,4 @@
-import ./samples { HandCount, Sample, copies, is_sound }
+import ./helpers/workloads { HandCount, Sample, copies, is_sound }
 
 fn times(work: Workload, hand_count: Size) -> List<Int> {
   first_deal(work, hand_count).map(hand => hand.ms).sorted()

@@ -1,7 +1,7 @@
 import random
 import ./deal
+import ./helpers/workloads { is_sound }
 import ./input
-import ./samples { is_sound }
 import ./workload { Bundle }
 
 type Side = Size where 2 <= it <= 6

@@ -1,9 +1,10 @@
 // These tests run the real main on a simulated machine.
 import json { Json }
 import server/scenarios { CommandResult, run_command, start_command, write_file }
+import ./helpers/inputs { SampleInput, seeded, shuffled }
+import ./helpers/model { expect_chains_kept, model_fixtures, model_shard_ms, model_test_ms }
+import ./helpers/workloads { HandCount }
 import ./input { Fixture, Input, Name }
-import ./samples { HandCount }
-import ./suites { SampleInput, model_fixtures, model_shard_ms, model_test_ms, seeded, shuffled }
 
 const shop: [u8] = embed "../examples/shop.json"
 
@@ -332,9 +333,7 @@ fn expect_outputs_agree(given: Input, workers: Int) {
   })
 
   expect lists.flat_map(list => list).sorted() == given.tests.map(test => test.name).sorted()
-  for chain in given.chains {
-    expect lists.any(list => list.filter(name => chain.has(name)) == chain)
-  }
+  expect_chains_kept(lists, given)
 
   whole = printed_plan(workers, given)
   expect whole.shards == List.filled_by(workers, at => expected_shard(at + 1, lists[at], given))

@@ -1,10 +1,11 @@
 import random
 import ./chains
-import ./samples { HandCount }
-import ./suites {
-  SampleInput, can_finish_within, model_fixtures, model_bundles, model_shard_ms, model_test_ms,
-  seeded, shuffled,
+import ./helpers/inputs { SampleInput, seeded, shuffled }
+import ./helpers/model {
+  can_finish_within, expect_chains_kept, model_bundles, model_fixtures, model_shard_ms,
+  model_test_ms,
 }
+import ./helpers/workloads { HandCount }
 
 fn Shard.names(self) -> List<Name> { @tests.map(test => test.name) }
 
@@ -17,10 +18,7 @@ test "a plan has every test once, its chains in order, and the right times" (
   expect plan.shards.size == workers
   expect plan.shards.flat_map(shard => shard.names()).sorted()
     == given.tests.map(test => test.name).sorted()
-
-  for chain in given.chains {
-    expect plan.shards.any(shard => shard.names().filter(name => chain.has(name)) == chain)
-  }
+  expect_chains_kept(plan.shards.map(shard => shard.names()), given)
 
   for shard in plan.shards {
     expect shard.tests.all(test => test.ms == model_test_ms(given, test.name))

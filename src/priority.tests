@@ -1,7 +1,8 @@
 import random
+import ./helpers/inputs { SampleInput }
+import ./helpers/model { expect_chains_kept, model_bundles }
+import ./helpers/workloads { HandCount }
 import ./input { Input }
-import ./samples { HandCount }
-import ./suites { SampleInput, model_bundles }
 
 fn letters(word: Str) -> List<Name> { word.char_list().map(letter => Name("{letter}")) }
 
@@ -68,9 +69,5 @@ test "only the order changes, to that of a plain model, and the chains are kept"
   for edit shard in expected.shards { shard.tests = model_order(shard.tests, given, failures) }
 
   expect ordered == expected
-  for chain in given.chains {
-    expect ordered.shards.any(shard => {
-      shard.tests.map(test => test.name).filter(name => chain.has(name)) == chain
-    })
-  }
+  expect_chains_kept(ordered.shards.map(shard => shard.tests.map(test => test.name)), given)
 }

@@ -1,4 +1,4 @@
-import ./samples { HandCount, Sample, copies, is_sound }
+import ./helpers/workloads { HandCount, Sample, copies, is_sound }
 
 test "refining finds the even split that dealing the longest first misses" {
   work = Workload { setup_ms: [], bundles: copies(8, 300, []) + copies(12, 200, []) }

@@ -1,6 +1,7 @@
+import ./helpers/inputs { SampleInput }
+import ./helpers/model { model_bundles, model_shard_ms }
+import ./helpers/workloads { HandCount }
 import ./input { Input }
-import ./samples { HandCount }
-import ./suites { SampleInput, model_bundles, model_shard_ms }
 
 // The sets of tests that a user could take these words to mean.
 fn readings(words: Str, given: Input) -> List<List<Name>> {

@@ -1,4 +1,4 @@
-import ./samples { HandCount, Sample, copies, fastest_ms, is_sound }
+import ./helpers/workloads { HandCount, Sample, copies, fastest_ms, is_sound }
 
 test "a small workload gets the fastest plan there is" (sample: Sample, workers: HandCount) {
   work = sample.workload(max_bundles: 6)

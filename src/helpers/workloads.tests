@@ -1,5 +1,5 @@
 // Generated workloads, and a plain model to judge a deal by.
-import ./workload { Bundle, Hand, Workload }
+import /src/workload { Bundle, Hand, Workload }
 
 pub type Short = Int where 0 <= it <= 50
 pub type HandCount = Int where 1 <= it <= 4
