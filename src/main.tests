@@ -3,6 +3,7 @@ import json { Json }
 import server/scenarios { CommandResult, run_command, start_command, write_file }
 import ./helpers/inputs { SampleInput, seeded, shuffled }
 import ./helpers/model { expect_chains_kept, model_fixtures, model_shard_ms, model_test_ms }
+import ./helpers/reports { case_xml, write_report }
 import ./helpers/workloads { HandCount }
 import ./input { Fixture, Input, Name }
 
@@ -502,21 +503,11 @@ test "a report's times are planned with, and its cases are counted on standard e
 
 test "a folder's reports are found at any depth, and copies count once" with scenarios {
   with_tool(() => {
-    write_file(
-      "runs/1/r.xml",
-      `<testsuite><testcase classname="A" name="a" time="9"/>`
-        + `<testcase classname="A" name="b" time="0.1"/></testsuite>`,
-    )
-    write_file(
-      "runs/2/deep/r.xml",
-      `<testsuite><testcase classname="A" name="a" time="2"/>`
-        + `<testcase classname="A" name="b" time="0.201"/></testsuite>`,
-    )
-    write_file(
-      "runs/copy.xml",
-      `<testsuite><testcase classname="A" name="a" time="9"/>`
-        + `<testcase classname="A" name="b" time="0.1"/></testsuite>`,
-    )
+    first = [case_xml("A", "a", seconds: "9"), case_xml("A", "b", seconds: "0.1")]
+    second = [case_xml("A", "a", seconds: "2"), case_xml("A", "b", seconds: "0.201")]
+    write_report("runs/1/r.xml", first)
+    write_report("runs/2/deep/r.xml", second)
+    write_report("runs/copy.xml", first)
     write_file("runs/log.txt", "<not xml")
     suite_json = `{"tests": [{"name": "A.a", "timings_ms": [1000]}, {"name": "A.b"}]}`
     stdout = `{"predicted_ms":2151,"another_worker":{"helps":true,"saves_ms":151},`
@@ -569,16 +560,14 @@ test "a pattern can give a whole file the sum of its cases" with scenarios {
 test "tests that failed or were skipped stay new, and are guessed from the reported ones"
     with scenarios {
   with_tool(() => {
-    write_file(
-      "r.xml",
-      `<testsuite><testcase classname="Pages" name="home" time="4"/>`
-        + `<testcase classname="Pages" name="cart" time="600"><error>timed out</error></testcase>`
-        + `<testcase classname="Pages" name="login" time="0"><skipped/></testcase>`
-        + `<testcase classname="Sums" name="add" time="0.01"/>`
-        + `<testcase classname="Sums" name="tax" time="2E-2"/>`
-        + `<testcase classname="Sums" name="gone" time="0"><skipped/></testcase>`
-        + `</testsuite>`,
-    )
+    write_report("r.xml", [
+      case_xml("Pages", "home", seconds: "4"),
+      case_xml("Pages", "cart", "<error>timed out</error>", seconds: "600"),
+      case_xml("Pages", "login", "<skipped/>", seconds: "0"),
+      case_xml("Sums", "add", seconds: "0.01"),
+      case_xml("Sums", "tax", seconds: "2E-2"),
+      case_xml("Sums", "gone", "<skipped/>", seconds: "0"),
+    ])
     suite_json = `{"fixtures": [{"name": "browser", "setup_ms": 5000}], "tests": [`
       + `{"name": "Pages#home", "fixtures": ["browser"]}, `
       + `{"name": "Pages#cart", "fixtures": ["browser"]}, `
@@ -618,10 +607,7 @@ test "a folder with no reports is fine" with scenarios {
 
 test "a report that's cut short is refused by name" with scenarios {
   with_tool(() => {
-    write_file(
-      "runs/good.xml",
-      `<testsuite><testcase classname="A" name="a" time="1"/></testsuite>`,
-    )
+    write_report("runs/good.xml", [case_xml("A", "a")])
     write_file("runs/short.xml", `<testsuite><testcase classname="A" name="a" time="2"/>`)
     suite_json = `{"tests": [{"name": "A.a"}]}`
     expect run_command("-w 1 --shard 1 --reports runs", input: suite_json) == CommandResult {
@@ -645,11 +631,7 @@ test "any other .xml file in a folder of reports stops the run" with scenarios {
 
 test "a bad time is refused even on an unmatched case" with scenarios {
   with_tool(() => {
-    write_file(
-      "comma.xml",
-      `<testsuite><testcase classname="A" name="a" time="1"/>`
-        + `<testcase classname="Gone" name="b" time="1,5"/></testsuite>`,
-    )
+    write_report("comma.xml", [case_xml("A", "a"), case_xml("Gone", "b", seconds: "1,5")])
     suite_json = `{"tests": [{"name": "A.a"}]}`
     expect run_command("-w 1 --reports comma.xml", input: suite_json) == CommandResult {
       exit_code: 1,
@@ -675,13 +657,12 @@ test "a missing report, a bad pattern or a pattern with no reports exits with 2"
 
 test "--failed-first starts each shard with its failed tests" with scenarios {
   with_tool(() => {
-    write_file(
-      "last.xml",
-      `<testsuite><testcase classname="Orders" name="cancel" time="1"/>`
-        + `<testcase classname="Orders" name="refund" time="30"><failure message="no">x</failure></testcase>`
-        + `<testcase classname="Prices" name="round" time="3"/>`
-        + `<testcase classname="Prices" name="tax" time="0.1"><error/></testcase></testsuite>`,
-    )
+    write_report("last.xml", [
+      case_xml("Orders", "cancel"),
+      case_xml("Orders", "refund", `<failure message="no">x</failure>`, seconds: "30"),
+      case_xml("Prices", "round", seconds: "3"),
+      case_xml("Prices", "tax", "<error/>", seconds: "0.1"),
+    ])
     suite_json = `{"fixtures": [{"name": "database", "setup_ms": 8000}], "tests": [`
       + `{"name": "Orders.cancel", "fixtures": ["database"]}, `
       + `{"name": "Orders.refund", "timings_ms": [2000], "fixtures": ["database"]}, `
@@ -708,14 +689,6 @@ test "--failed-first starts each shard with its failed tests" with scenarios {
   })
 }
 
-fn case_xml(classname: Str, name: Str, child: Str = "", seconds: Int = 1) -> Text {
-  "<testcase classname='{classname}' name='{name}' time='{seconds}'>{child}</testcase>"
-}
-
-fn write_report(path: Str, all_cases: [Text]) {
-  write_file(path, "<testsuite>{all_cases.join("")}</testsuite>\n")
-}
-
 test "the most failures come first, but only with --failed-first" with scenarios {
   with_tool(() => {
     write_report("runs/1.xml", [
@@ -728,7 +701,7 @@ test "the most failures come first, but only with --failed-first" with scenarios
     ])
     write_report("runs/2.xml", [
       case_xml("A", "a"),
-      case_xml("A", "b", seconds: 9),
+      case_xml("A", "b", seconds: "9"),
       case_xml("A", "c"),
       case_xml("A", "d", "<failure/>"),
       case_xml("A", "e", "<failure/>"),
@@ -774,7 +747,7 @@ test "a failure counts even if it's skipped or untimed, and its test is still ne
       `<testcase classname="A" name="b"><skipped/></testcase>`,
       case_xml("A", "c", "<flakyFailure/>"),
       `<testcase classname="A" name="d"><error/></testcase>`,
-      case_xml("A", "e", "<skipped/><failure/>", seconds: 5),
+      case_xml("A", "e", "<skipped/><failure/>", seconds: "5"),
       case_xml("Gone", "old", "<failure/>"),
     ])
     suite_json = `{"tests": [{"name": "A.a"}, {"name": "A.b"}, {"name": "A.c"}, {"name": "A.d"}, `
