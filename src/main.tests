@@ -11,7 +11,8 @@ import ./input { Fixture, Input, Name }
 
 const shop: [u8] = embed "../examples/shop.json"
 
-fn with_tool(scene: fn()) {
+// Installs the command on a simulated machine, with the example suite in the file "shop".
+pub fn with_tool(scene: fn()) {
   scenarios.run(main, autostart: false, files: [("shop", shop)], scene)
 }
 
@@ -385,362 +386,6 @@ test "a reader that goes away ends the tool with 141" with scenarios {
     process = start_command("-w 2 shop")
     process.close_output()
     expect process.wait_for_exit(1m) == 141
-  })
-}
-
-test "a report's times are planned with, and its cases are counted on standard error"
-    with scenarios {
-  with_tool(() => {
-    write_file(
-      "last.junit",
-      """
-        <?xml version="1.0" encoding="UTF-8"?>
-        <testsuites><testsuite name="shop" time="99"><properties><property name="a" value="b"/></properties><testcase classname="Orders" name="create" time="12"><system-out><![CDATA[<failure/><testcase name="x"/>]]></system-out></testcase><testsuite><testcase classname="Prices" name="a &lt; b" time="0.5005"/><testcase classname="Prices" name="zero" time="5.8e-05"/></testsuite><testcase classname="Gone" name="old" time="40"/></testsuite></testsuites>
-
-        """,
-    )
-    suite_json = `{"tests": [{"name": "Orders.create"}, {"name": "Prices.a < b"}, `
-      + `{"name": "Prices.zero"}, {"name": "Prices.fresh"}]}`
-    stdout = """
-      Shard 1: 12,000 ms, 1 test
-        test      12,000 ms  Orders.create
-
-      Shard 2: 1,003 ms, 3 tests
-        test         501 ms  Prices.a < b
-        new test     501 ms  Prices.fresh
-        test           1 ms  Prices.zero
-
-      Predicted build time: 12,000 ms on 2 workers.
-      Another worker wouldn't help: the test "Orders.create" takes that long on a shard of its own.
-
-      """
-    expect run_command("-w 2 --reports last.junit", input: suite_json) == CommandResult {
-      stdout,
-      stderr: "shard-plan: reports: 1, cases: 4, unmatched: 1, new tests: 1\n",
-    }
-  })
-}
-
-test "a folder's reports are found at any depth, and copies count once" with scenarios {
-  with_tool(() => {
-    first = [case_xml("A", "a", seconds: "9"), case_xml("A", "b", seconds: "0.1")]
-    second = [case_xml("A", "a", seconds: "2"), case_xml("A", "b", seconds: "0.201")]
-    write_report("runs/1/r.xml", first)
-    write_report("runs/2/deep/r.xml", second)
-    write_report("runs/copy.xml", first)
-    write_file("runs/log.txt", "<not xml")
-    suite_json = `{"tests": [{"name": "A.a", "timings_ms": [1000]}, {"name": "A.b"}]}`
-    stdout = `{"predicted_ms":2151,"another_worker":{"helps":true,"saves_ms":151},`
-      + `"shards":[{"shard":1,"predicted_ms":2151,"fixtures":[],"tests":[`
-      + `{"name":"A.a","predicted_ms":2000,"is_new":false},`
-      + `{"name":"A.b","predicted_ms":151,"is_new":false}]}]}`
-      + "\n"
-    expect run_command("-w 1 --json --reports runs --reports runs/1/r.xml", input: suite_json)
-      == CommandResult {
-        stdout,
-        stderr: "shard-plan: reports: 2, cases: 4, unmatched: 0, new tests: 0\n",
-      }
-  })
-}
-
-test "a pattern can give a whole file the sum of its cases" with scenarios {
-  with_tool(() => {
-    write_file(
-      "one.xml",
-      `<testsuite><testcase classname="o" name="a" file="orders.py" time="1.0004"/>`
-        + `<testcase classname="s" name="a" file="stock.py" time="0.7"/>`
-        + `<testcase classname="o" name="b" file="orders.py" time="2.0004"/>`
-        + `<testcase classname="o" name="c" file="orders.py" time="50"><skipped/></testcase>`
-        + `<testcase classname="o" name="d" file="orders.py"/>`
-        + `<testcase classname="o" name="e" time="7"/></testsuite>`,
-    )
-    write_file(
-      "two.xml",
-      `<testsuite><testcase classname="o" name="a" file="orders.py" time="1"/>`
-        + `<testcase classname="o" name="b" file="orders.py" time="0.01"><failure message="no"/></testcase>`
-        + `<testcase classname="s" name="a" file="stock.py" time="0.9"/></testsuite>`,
-    )
-    suite_json = `{"tests": [{"name": "tests/orders.py"}, {"name": "tests/stock.py"}]}`
-    stdout = `{"predicted_ms":3800,"another_worker":{"helps":true,"saves_ms":800},`
-      + `"shards":[{"shard":1,"predicted_ms":3800,"fixtures":[],"tests":[`
-      + `{"name":"tests/orders.py","predicted_ms":3000,"is_new":false},`
-      + `{"name":"tests/stock.py","predicted_ms":800,"is_new":false}]}]}`
-      + "\n"
-    expect run_command(
-      `-w 1 --json --reports one.xml --reports two.xml --report-name tests/{file}`,
-      input: suite_json,
-    )
-      == CommandResult {
-        stdout,
-        stderr: "shard-plan: reports: 2, cases: 9, unmatched: 1, new tests: 0\n",
-      }
-  })
-}
-
-test "tests that failed or were skipped stay new, and are guessed from the reported ones"
-    with scenarios {
-  with_tool(() => {
-    write_report("r.xml", [
-      case_xml("Pages", "home", seconds: "4"),
-      case_xml("Pages", "cart", "<error>timed out</error>", seconds: "600"),
-      case_xml("Pages", "login", "<skipped/>", seconds: "0"),
-      case_xml("Sums", "add", seconds: "0.01"),
-      case_xml("Sums", "tax", seconds: "2E-2"),
-      case_xml("Sums", "gone", "<skipped/>", seconds: "0"),
-    ])
-    suite_json = `{"fixtures": [{"name": "browser", "setup_ms": 5000}], "tests": [`
-      + `{"name": "Pages#home", "fixtures": ["browser"]}, `
-      + `{"name": "Pages#cart", "fixtures": ["browser"]}, `
-      + `{"name": "Pages#login", "fixtures": ["browser"]}, {"name": "Sums#add"}, `
-      + `{"name": "Sums#tax"}], "chains": [["Pages#login", "Pages#cart"]]}`
-    stdout = `{"predicted_ms":17030,"another_worker":{"helps":true,"saves_ms":4030},`
-      + `"shards":[{"shard":1,"predicted_ms":17030,"fixtures":[`
-      + `{"name":"browser","setup_ms":5000}],"tests":[`
-      + `{"name":"Pages#login","predicted_ms":4000,"is_new":true},`
-      + `{"name":"Pages#cart","predicted_ms":4000,"is_new":true},`
-      + `{"name":"Pages#home","predicted_ms":4000,"is_new":false},`
-      + `{"name":"Sums#add","predicted_ms":10,"is_new":false},`
-      + `{"name":"Sums#tax","predicted_ms":20,"is_new":false}]}]}`
-      + "\n"
-    expect run_command(
-      `-w 1 --json --reports r.xml --report-name {classname}#{name}`,
-      input: suite_json,
-    )
-      == CommandResult {
-        stdout,
-        stderr: "shard-plan: reports: 1, cases: 6, unmatched: 1, new tests: 2\n",
-      }
-  })
-}
-
-test "a folder with no reports is fine" with scenarios {
-  with_tool(() => {
-    write_file("runs/empty.txt", "no builds yet\n")
-    suite_json = `{"tests": [{"name": "b"}, {"name": "a"}]}`
-    stdout = "a\nb\n"
-    expect run_command("-w 1 --shard 1 --reports runs", input: suite_json) == CommandResult {
-      stdout,
-      stderr: "shard-plan: reports: 0, cases: 0, unmatched: 0, new tests: 2\n",
-    }
-  })
-}
-
-test "a report that's cut short is refused by name" with scenarios {
-  with_tool(() => {
-    write_report("runs/good.xml", [case_xml("A", "a")])
-    write_file("runs/short.xml", `<testsuite><testcase classname="A" name="a" time="2"/>`)
-    suite_json = `{"tests": [{"name": "A.a"}]}`
-    expect run_command("-w 1 --shard 1 --reports runs", input: suite_json) == CommandResult {
-      exit_code: 1,
-      stderr: "shard-plan: \"runs/short.xml\": it isn't well-formed XML: the document ends too soon, on line 1, column 55\n",
-    }
-  })
-}
-
-test "any other .xml file in a folder of reports stops the run" with scenarios {
-  with_tool(() => {
-    write_report("runs/41.xml", [case_xml("A", "a")])
-    write_file("runs/coverage.xml", `<coverage line-rate="0.9"/>`)
-    suite_json = `{"tests": [{"name": "A.a"}]}`
-    expect run_command("-w 1 --shard 1 --reports runs", input: suite_json) == CommandResult {
-      exit_code: 1,
-      stderr: "shard-plan: \"runs/coverage.xml\": its root is <coverage>, and not <testsuites> or <testsuite>\n",
-    }
-  })
-}
-
-test "a bad time is refused even on an unmatched case" with scenarios {
-  with_tool(() => {
-    write_report("comma.xml", [case_xml("A", "a"), case_xml("Gone", "b", seconds: "1,5")])
-    suite_json = `{"tests": [{"name": "A.a"}]}`
-    expect run_command("-w 1 --reports comma.xml", input: suite_json) == CommandResult {
-      exit_code: 1,
-      stderr: "shard-plan: \"comma.xml\": the time \"1,5\" isn't a number of seconds, such as 0.25\n",
-    }
-  })
-}
-
-test "a missing report, a bad pattern or a pattern with no reports exits with 2" with scenarios {
-  with_tool(() => {
-    write_file("r.xml", "<testsuite/>")
-    for (options, message) in [
-      ("--reports r.xml --reports gone", `"gone": no such file or folder`),
-      (`--report-name {name}`, "--report-name needs --reports"),
-      (`--reports r.xml --report-name {class}.{name}`, "no other brace"),
-      ("--reports r.xml --report-name name", "must have"),
-    ] {
-      ran = run_command("-w 1 shop {options}")
-      expect ran.exit_code == 2 and ran.stdout == "" and ran.stderr.contains(message)
-    }
-  })
-}
-
-test "--failed-first starts each shard with its failed tests" with scenarios {
-  with_tool(() => {
-    write_report("last.xml", [
-      case_xml("Orders", "cancel"),
-      case_xml("Orders", "refund", `<failure message="no">x</failure>`, seconds: "30"),
-      case_xml("Prices", "round", seconds: "3"),
-      case_xml("Prices", "tax", "<error/>", seconds: "0.1"),
-    ])
-    suite_json = `{"fixtures": [{"name": "database", "setup_ms": 8000}], "tests": [`
-      + `{"name": "Orders.cancel", "fixtures": ["database"]}, `
-      + `{"name": "Orders.refund", "timings_ms": [2000], "fixtures": ["database"]}, `
-      + `{"name": "Prices.round"}, {"name": "Prices.tax", "timings_ms": [4000]}]}`
-    stdout = """
-      Shard 1: 11,000 ms, 2 tests
-        fixture    8,000 ms  database
-        test       2,000 ms  Orders.refund
-        test       1,000 ms  Orders.cancel
-
-      Shard 2: 7,000 ms, 2 tests
-        test       4,000 ms  Prices.tax
-        test       3,000 ms  Prices.round
-
-      Predicted build time: 11,000 ms on 2 workers.
-      Another worker would help: 3 would take 10,000 ms, which saves 1,000 ms.
-
-      """
-    expect run_command("-w 2 --reports last.xml --failed-first", input: suite_json)
-      == CommandResult {
-        stdout,
-        stderr: "shard-plan: reports: 1, cases: 4, unmatched: 0, new tests: 0\n",
-      }
-  })
-}
-
-test "the most failures come first, but only with --failed-first" with scenarios {
-  with_tool(() => {
-    write_report("runs/1.xml", [
-      case_xml("A", "a"),
-      case_xml("A", "b", "<failure/>"),
-      case_xml("A", "c"),
-      case_xml("A", "d", "<error/>"),
-      case_xml("A", "e"),
-      case_xml("A", "f", "<failure/>"),
-    ])
-    write_report("runs/2.xml", [
-      case_xml("A", "a"),
-      case_xml("A", "b", seconds: "9"),
-      case_xml("A", "c"),
-      case_xml("A", "d", "<failure/>"),
-      case_xml("A", "e", "<failure/>"),
-      case_xml("A", "f"),
-    ])
-    write_report("runs/3.xml", [case_xml("A", "d", "<failure/>"), case_xml("A", "f", "<error/>")])
-    suite_json = `{"tests": [{"name": "A.f"}, {"name": "A.e"}, {"name": "A.d"}, {"name": "A.c"}, `
-      + `{"name": "A.b"}, {"name": "A.a"}]}`
-    stderr = "shard-plan: reports: 3, cases: 14, unmatched: 0, new tests: 1\n"
-    expect run_command("-w 1 --shard 1 --reports runs --failed-first", input: suite_json)
-      == CommandResult { stdout: "A.d\nA.f\nA.b\nA.e\nA.a\nA.c\n", stderr }
-    expect run_command("-w 1 --shard 1 --reports runs", input: suite_json)
-      == CommandResult { stdout: "A.a\nA.b\nA.c\nA.d\nA.e\nA.f\n", stderr }
-  })
-}
-
-test "several failed cases in a report, or copies of it, are one failure" with scenarios {
-  with_tool(() => {
-    for path in ["runs/1.xml", "runs/copy.xml"] {
-      write_report(path, [
-        case_xml("A", "x"),
-        case_xml("B", "x", "<failure/>"),
-        case_xml("B", "y", "<failure/>"),
-        case_xml("B", "z", "<error/>"),
-      ])
-    }
-
-    write_report("runs/2.xml", [case_xml("C", "x", "<failure/>"), case_xml("C", "y")])
-    write_report("runs/3.xml", [case_xml("C", "x"), case_xml("C", "y", "<failure/>")])
-    options = `-w 1 --shard 1 --reports runs --reports runs/1.xml --report-name {classname}`
-    suite_json = `{"tests": [{"name": "A"}, {"name": "B"}, {"name": "C"}]}`
-    expect run_command("{options} --failed-first", input: suite_json) == CommandResult {
-      stdout: "C\nB\nA\n",
-      stderr: "shard-plan: reports: 3, cases: 8, unmatched: 0, new tests: 2\n",
-    }
-  })
-}
-
-test "a failure counts even if it's skipped or untimed, and its test is still new" with scenarios {
-  with_tool(() => {
-    write_report("last.xml", [
-      case_xml("A", "a"),
-      `<testcase classname="A" name="b"><skipped/></testcase>`,
-      case_xml("A", "c", "<flakyFailure/>"),
-      `<testcase classname="A" name="d"><error/></testcase>`,
-      case_xml("A", "e", "<skipped/><failure/>", seconds: "5"),
-      case_xml("Gone", "old", "<failure/>"),
-    ])
-    suite_json = `{"tests": [{"name": "A.a"}, {"name": "A.b"}, {"name": "A.c"}, {"name": "A.d"}, `
-      + `{"name": "A.e"}]}`
-    stdout = `{"predicted_ms":5000,"another_worker":{"helps":true,"saves_ms":2000},`
-      + `"shards":[{"shard":1,"predicted_ms":5000,"fixtures":[],"tests":[`
-      + `{"name":"A.d","predicted_ms":1000,"is_new":true},`
-      + `{"name":"A.e","predicted_ms":1000,"is_new":true},`
-      + `{"name":"A.a","predicted_ms":1000,"is_new":false},`
-      + `{"name":"A.b","predicted_ms":1000,"is_new":true},`
-      + `{"name":"A.c","predicted_ms":1000,"is_new":false}]}]}`
-      + "\n"
-    expect run_command("-w 1 --json --reports last.xml --failed-first", input: suite_json)
-      == CommandResult {
-        stdout,
-        stderr: "shard-plan: reports: 1, cases: 6, unmatched: 1, new tests: 3\n",
-      }
-  })
-}
-
-test "a runner's own marks and prefixed elements aren't skips or failures" with scenarios {
-  with_tool(() => {
-    write_file(
-      "r.xml",
-      `<?xml version="1.0"?><!DOCTYPE testsuite><testsuite xmlns="urn:a" xmlns:x="urn:b">`
-        + `<testcase name="--quick" status="notrun" time="0"/>`
-        + `<testcase name="b" time="2"><x:failure/></testcase>`
-        + `<testcase name="c" time="0.3"><flakyFailure/></testcase>`
-        + `<testcase name="d" time="9"><failure/></testcase></testsuite>`,
-    )
-    suite_json = `{"tests": [{"name": "d", "timings_ms": [40]}, {"name": "c"}, {"name": "b"}, `
-      + `{"name": "--quick"}]}`
-    stdout = `{"predicted_ms":2341,"another_worker":{"helps":true,"saves_ms":341},`
-      + `"shards":[{"shard":1,"predicted_ms":2341,"fixtures":[],"tests":[`
-      + `{"name":"d","predicted_ms":40,"is_new":false},`
-      + `{"name":"--quick","predicted_ms":1,"is_new":false},`
-      + `{"name":"b","predicted_ms":2000,"is_new":false},`
-      + `{"name":"c","predicted_ms":300,"is_new":false}]}]}`
-      + "\n"
-    options = `-w 1 --json --reports r.xml --report-name {name} --failed-first`
-    expect run_command(options, input: suite_json) == CommandResult {
-      stdout,
-      stderr: "shard-plan: reports: 1, cases: 4, unmatched: 0, new tests: 0\n",
-    }
-  })
-}
-
-test "--failed-first keeps the chains in order, and the advice that names them" with scenarios {
-  with_tool(() => {
-    write_report("1.xml", [case_xml("A", "b", "<error/>"), case_xml("A", "c", "<error/>")])
-    write_report("2.xml", [case_xml("A", "b", "<error/>")])
-    suite_json = `{"tests": [{"name": "A.a"}, {"name": "A.b"}, {"name": "A.c"}], `
-      + `"chains": [["A.a", "A.c"], ["A.b", "A.c"]]}`
-    options = "-w 2 --reports 1.xml --reports 2.xml --failed-first"
-    expect run_command("{options} --shard 1", input: suite_json).stdout == "A.a\nA.b\nA.c\n"
-    expect run_command("{options} --json", input: suite_json).stdout
-      .contains(`"bottleneck":["A.a","A.b","A.c"]`)
-  })
-}
-
-test "--failed-first needs --reports, though its folder may have none" with scenarios {
-  with_tool(() => {
-    write_file("runs/log.txt", "first build\n")
-    suite_json = `{"tests": [{"name": "A.b"}, {"name": "A.a"}]}`
-    expect run_command("-w 1 --shard 1 --reports runs --failed-first", input: suite_json)
-      == CommandResult {
-        stdout: "A.a\nA.b\n",
-        stderr: "shard-plan: reports: 0, cases: 0, unmatched: 0, new tests: 2\n",
-      }
-
-    ran = run_command("-w 1 --failed-first", input: suite_json)
-    expect ran.exit_code == 2 and ran.stdout == ""
-    expect ran.stderr.contains("--failed-first needs --reports")
   })
 }
 
