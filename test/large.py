@@ -4,7 +4,8 @@ import json
 import random
 import time
 
-from model import bundles_of, plain_plan_ms, predict, run
+from model import bundles_of, plain_plan_ms, predict
+from program import plan_json
 
 EVEN_MS = 600_000
 rng = random.Random(1)
@@ -46,7 +47,7 @@ def make_even_suite(workers, tests_per_worker, fixtures_per_worker, workers_per_
 
 def check(title, suite, workers):
     start = time.time()
-    output = run(suite, workers)
+    output = plan_json(suite, workers)
     print(f"{title}: {time.time() - start:.1f} s")
     plan = json.loads(output)
     assert len(plan["shards"]) == workers
@@ -90,7 +91,7 @@ for items in usual.values():
 for test in usual["tests"]:
     rng.shuffle(test["timings_ms"])
     rng.shuffle(test["fixtures"])
-assert run(usual, 200) == output, "shuffling the input changed the plan"
+assert plan_json(usual, 200) == output, "shuffling the input changed the plan"
 
 usual["chains"] = [[test["name"] for test in usual["tests"]]]
 check("one chain of 100,000 tests", usual, 4)

@@ -2,9 +2,10 @@
 """Tries links in folders of reports on a real disk, where the runtime may add messages of its own."""
 import os
 import random
-import subprocess
 import tempfile
 from pathlib import Path
+
+from program import run
 
 
 def start_afresh(*reports):
@@ -20,11 +21,9 @@ def link(name, target):
     os.symlink(target, name)
 
 
-def run(*places):
-    command = [os.environ["PROGRAM"], "-w", "1", "--shard", "1", *(f"--reports={each}" for each in places)]
-    ran = subprocess.run(command, input='{"tests": [{"name": "a"}]}', capture_output=True,
-                         encoding="utf-8", timeout=60)
-    return ran.returncode, ran.stdout, ran.stderr
+def read(*places):
+    options = [f"--reports={place}" for place in places]
+    return run({"tests": [{"name": "a"}]}, 1, "--shard", "1", *options, timeout=60)
 
 
 def refusal(name):
@@ -37,7 +36,7 @@ def plan(report_count):
 
 
 def expect(ran, expected):
-    assert ran == expected, f"in {os.getcwd()}: expected {expected}, but got {ran}"
+    assert (ran.exit_code, ran.stdout, ran.stderr) == expected, f"in {os.getcwd()}: expected {expected}, but got {ran}"
 
 
 TOP = os.getcwd()
@@ -45,20 +44,20 @@ TOP = os.getcwd()
 start_afresh("builds/41/r.xml")
 link("recent/41", "../builds/41")
 link("out/r.xml", "../builds/41/r.xml")
-expect(run("recent"), refusal("recent/41"))
-expect(run("out"), refusal("out/r.xml"))
-expect(run("recent/41"), plan(1))
-expect(run("out/r.xml"), plan(1))
+expect(read("recent"), refusal("recent/41"))
+expect(read("out"), refusal("out/r.xml"))
+expect(read("recent/41"), plan(1))
+expect(read("out/r.xml"), plan(1))
 
 # Naming the target too, or the link, doesn't excuse the link.
 for other in ["builds", "recent/41", "."]:
-    expect(run(other, "recent"), refusal("recent/41"))
-    expect(run("recent", other), refusal("recent/41"))
+    expect(read(other, "recent"), refusal("recent/41"))
+    expect(read("recent", other), refusal("recent/41"))
 
 start_afresh("runs/1/r.xml", "runs/2/r.xml")
 link("runs/1/next.xml", "../2/r.xml")
-expect(run("runs"), plan(2))
-expect(run("runs", "runs/1"), refusal("runs/1/next.xml"))
+expect(read("runs"), plan(2))
+expect(read("runs", "runs/1"), refusal("runs/1/next.xml"))
 
 # A full path stays inside if it starts with the folder's.
 for target, expected in [("{}/runs/1/r.xml", plan(1)), ("/{}/.//runs/1/../1/r.xml", plan(1)),
@@ -66,21 +65,21 @@ for target, expected in [("{}/runs/1/r.xml", plan(1)), ("/{}/.//runs/1/../1/r.xm
                          ("{}/runs2/r.xml", refusal("runs/l.xml")), ("{}", refusal("runs/l.xml"))]:
     start_afresh("runs/1/r.xml", "runs2/r.xml")
     link("runs/l.xml", target.format(os.getcwd()))
-    expect(run("runs"), expected)
+    expect(read("runs"), expected)
 
 start_afresh("runs/1/r.xml")
 link("latest", "runs")
 link("runs/real.xml", f"{os.getcwd()}/runs/1/r.xml")
 link("runs/circle", "circle")
-expect(run("latest"), plan(1))
+expect(read("latest"), plan(1))
 link("runs/as_given.xml", f"{os.getcwd()}/latest/1/r.xml")
-expect(run(f"{os.getcwd()}/latest"), plan(1))
+expect(read(f"{os.getcwd()}/latest"), plan(1))
 
 link("odd/two\nlines", "..")
-expect(run("odd"), refusal("odd/two\\x0alines"))
+expect(read("odd"), refusal("odd/two\\x0alines"))
 link(os.fsdecode(b"bytes/1/\xff"), "..")
 link("bytes/a", os.fsdecode(b"1/\xff/.."))
-expect(run("bytes"), refusal("bytes/a"))
+expect(read("bytes"), refusal("bytes/a"))
 
 
 def leads_out(name):
@@ -107,4 +106,4 @@ for _ in range(400):
         elif not os.path.exists(name):
             continue  # A later link isn't led through a broken one, which could make a circle.
         steps += [base, base]
-    expect(run("runs"), expected)
+    expect(read("runs"), expected)

@@ -1,16 +1,7 @@
-"""For the scripts beside it: runs the built program, and works out times without it."""
+"""For the scripts beside it: works out times without the program."""
 import bisect
-import json
 import math
-import os
 import statistics
-import subprocess
-
-
-def run(suite, workers):
-    command = [os.environ["PROGRAM"], "--json", "--workers", str(workers)]
-    return subprocess.run(command, input=json.dumps(suite).encode(), stdout=subprocess.PIPE,
-                          check=True, timeout=120).stdout
 
 
 def predict(suite):

@@ -1,14 +1,11 @@
 #!/usr/bin/env python3
 """Tries every character in a name. Python says what a line is, since it knows of more line breaks than
 most readers do. A name has to come back from --shard as one line, or else be refused."""
-import json
-import os
-import subprocess
+from program import run
 
 
 def run_shard(suite):
-    command = [os.environ["PROGRAM"], "--workers", "1", "--shard", "1"]
-    return subprocess.run(command, input=json.dumps(suite).encode(), capture_output=True, timeout=120)
+    return run(suite, 1, "--shard", "1")
 
 
 def is_allowed(char):
@@ -19,8 +16,8 @@ chars = [chr(code) for code in range(0x110000) if not 0xd800 <= code <= 0xdfff]
 allowed = "".join(filter(is_allowed, chars))
 names = [allowed[at:at + 100] for at in range(0, len(allowed), 100)]
 ran = run_shard({"tests": [{"name": name} for name in names]})
-assert ran.returncode == 0, ran.stderr
-assert ran.stdout.decode().splitlines() == names
+assert ran.exit_code == 0, ran.stderr
+assert ran.stdout.splitlines() == names
 
 missed = set()
 for char in (char for char in chars if not is_allowed(char)):
@@ -32,6 +29,6 @@ for char in (char for char in chars if not is_allowed(char)):
             "chains[0][0]": {"tests": [], "chains": [[name]]},
         }.items():
             ran = run_shard(suite)
-            if (ran.returncode, ran.stdout) != (1, b"") or place not in ran.stderr.decode():
+            if (ran.exit_code, ran.stdout) != (1, "") or place not in ran.stderr:
                 missed.add(f"U+{ord(char):04X}")
 assert not missed, f"not refused, with a message that says where: {sorted(missed)}"

@@ -8,7 +8,8 @@ import json
 import random
 from concurrent.futures import ThreadPoolExecutor
 
-from model import bundles_of, plain_plan_ms, run
+from model import bundles_of, plain_plan_ms
+from program import plan_json
 
 
 def draw_suite(rng):
@@ -42,7 +43,7 @@ def compare(seed):
     """Says what's wrong, if the plan is more than 5% slower than the one made package by package."""
     rng = random.Random(seed)
     suite, workers = draw_suite(rng), rng.choice([2, 4, 8, 16, 32, 64])
-    plan_ms = json.loads(run(suite, workers))["predicted_ms"]
+    plan_ms = json.loads(plan_json(suite, workers))["predicted_ms"]
     plain_ms = plain_plan_ms(suite, bundles_of(suite), workers)
     if plan_ms > plain_ms * 1.05:
         return f"seed {seed}: {plan_ms:,} ms, where package by package takes {plain_ms:,} ms"

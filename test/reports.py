@@ -5,19 +5,16 @@ only the order within a shard may differ, by the failures that Python reads."""
 import json
 import os
 import random
-import subprocess
 import time
 from decimal import ROUND_HALF_UP, Decimal
 from pathlib import Path
 from xml.etree import ElementTree
 from xml.sax.saxutils import quoteattr
 
+from program import run
+
+WORKERS = 3
 rng = random.Random(1)
-
-
-def run(suite, *options):
-    return subprocess.run([os.environ["PROGRAM"], "--workers", "3", *options],
-                          input=json.dumps(suite), capture_output=True, encoding="utf-8", timeout=120)
 
 
 def type_in(suite, reports, pattern):
@@ -91,14 +88,14 @@ def save(folder, reports):
 
 
 def expect_plan(ran, typed_run, line):
-    assert (typed_run.returncode, typed_run.stderr) == (0, "")
-    assert (ran.returncode, ran.stderr) == (0, line), (ran.stderr, line)
-    assert ran.stdout == typed_run.stdout, ran.args
+    assert (typed_run.exit_code, typed_run.stderr) == (0, "")
+    assert (ran.exit_code, ran.stderr) == (0, line), (ran.stderr, line)
+    assert ran.stdout == typed_run.stdout, ran.options
 
 
 def expect_order(ran, ordered, line):
-    assert (ran.returncode, ran.stderr) == (0, line), (ran.stderr, line)
-    assert json.loads(ran.stdout) == ordered, ran.args
+    assert (ran.exit_code, ran.stderr) == (0, line), (ran.stderr, line)
+    assert json.loads(ran.stdout) == ordered, ran.options
 
 
 pairs = [(classname, name) for classname in ["A", "A.b", "é & <ü>", ""] for name in ["c", "b.c", " \"it's\" "]]
@@ -109,14 +106,14 @@ for trial in range(100):
     reports = [make_report(rng.choices(pairs, k=rng.randrange(20))) for _ in range(rng.randint(1, 5))]
     typed, line, failures = type_in(suite, reports, pattern)
     form = rng.choice([[], ["--json"], ["--shard", "2"]])
-    typed_run = run(typed, *form)
-    ordered = failed_first(run(typed, "--json").stdout, suite, failures)
+    typed_run = run(typed, WORKERS, *form)
+    ordered = failed_first(run(typed, WORKERS, "--json").stdout, suite, failures)
 
     paths = save(f"{trial}/first", reports) + save(f"{trial}/copies", rng.choices(reports, k=3))
     for places in [[f"{trial}/first"], [trial], rng.sample(paths, len(paths)) + [paths[0].resolve()]]:
-        options = [f"--reports={place}" for place in places]
-        expect_plan(run(suite, *form, *options, "--report-name", pattern), typed_run, line)
-        expect_order(run(suite, "--json", "--failed-first", *options, "--report-name", pattern), ordered, line)
+        options = [*(f"--reports={place}" for place in places), "--report-name", pattern]
+        expect_plan(run(suite, WORKERS, *form, *options), typed_run, line)
+        expect_order(run(suite, WORKERS, "--json", "--failed-first", *options), ordered, line)
 
 # Ten builds of 100,000 tests. Nine have one report each, and the other has one for each class.
 pairs = [(f"com.example.shop.Class{n // 10}", f"test_{n}") for n in range(100_000)]
@@ -126,13 +123,13 @@ reports += [make_report(pairs[at:at + 10]) for at in range(0, len(pairs), 10)]
 save("large", reports)
 typed, line, failures = type_in(suite, reports, "{classname}.{name}")
 start = time.time()
-ran = run(suite, "--json", "--reports", "large")
+ran = run(suite, WORKERS, "--json", "--reports", "large")
 seconds = time.time() - start
 print(f"ten builds of 100,000 tests: {seconds:.1f} s")
 assert seconds < 60
-typed_run = run(typed, "--json")
+typed_run = run(typed, WORKERS, "--json")
 expect_plan(ran, typed_run, line)
-ran = run(suite, "--json", "--reports", "large", "--failed-first")
+ran = run(suite, WORKERS, "--json", "--reports", "large", "--failed-first")
 expect_order(ran, failed_first(typed_run.stdout, suite, failures), line)
 
 # A folder may hold more than files.
@@ -146,10 +143,10 @@ os.symlink(".", "odd/circle.xml")
 os.mkfifo("odd/pipe.xml")
 os.symlink("odd", "latest")
 for place in ["odd", "odd/", "latest"]:
-    ran = run(suite, "--reports", place)
-    assert ran.returncode == 0 and "reports: 2," in ran.stderr, ran.stderr
+    ran = run(suite, WORKERS, "--reports", place)
+    assert ran.exit_code == 0 and "reports: 2," in ran.stderr, ran.stderr
 for target in ["missing", "../large/build 0/10.xml"]:
     os.symlink(target, "odd/bad.xml")
-    ran = run(suite, "--reports", "odd")
-    assert (ran.returncode, ran.stdout) == (2, "") and "bad.xml" in ran.stderr, ran.stderr
+    ran = run(suite, WORKERS, "--reports", "odd")
+    assert (ran.exit_code, ran.stdout) == (2, "") and "bad.xml" in ran.stderr, ran.stderr
     os.remove("odd/bad.xml")

@@ -4,7 +4,8 @@ import json
 import random
 from concurrent.futures import ThreadPoolExecutor
 
-from model import run, shard_ms
+from model import shard_ms
+from program import plan_json
 
 
 def make_packages(sizes, file_ms, own_ms=8000, common_ms=(10_000,) * 4, vary=lambda ms: ms):
@@ -43,13 +44,13 @@ def compare(seed):
     suite, packages = draw_packages(rng)
     count = len(packages)
     workers = rng.choice([count, count, count, count + 1, count * 2, max(count // 2, 2), rng.randint(2, 40)])
-    return json.loads(run(suite, workers))["predicted_ms"] / by_hand_ms(suite, packages, workers)
+    return json.loads(plan_json(suite, workers))["predicted_ms"] / by_hand_ms(suite, packages, workers)
 
 
 for count, file_ms, hand_ms in [(8, 1, 149_000), (32, 10, 158_000)]:
     suite, packages = make_packages([1000] * count, file_ms)
     assert by_hand_ms(suite, packages, count) == hand_ms
-    plan_ms = json.loads(run(suite, count))["predicted_ms"]
+    plan_ms = json.loads(plan_json(suite, count))["predicted_ms"]
     assert plan_ms <= hand_ms * 1.05, f"{count} packages: {plan_ms:,} ms, and {hand_ms:,} by hand"
 
 with ThreadPoolExecutor(4) as pool:

@@ -1,11 +1,10 @@
 #!/usr/bin/env python3
 """Damages a report at each character. It has to be refused just when Python's XML parser refuses it, and
 otherwise its cases have to get the names that Python reads."""
-import json
-import os
-import subprocess
 from pathlib import Path
 from xml.parsers import expat
+
+from program import run
 
 # Python accepts versions that XML doesn't, so this part is left whole.
 START = '<?xml version="1.0"'
@@ -34,10 +33,9 @@ for rest in sorted(damaged):
     cases = [attributes for name, attributes in elements or [] if name == "testcase"]
     # No test can have a control character in its name, so such a case has to be unmatched.
     tests = [{"name": case["name"]} for case in cases if min(case.get("name", ""), default="") >= " "]
-    ran = subprocess.run([os.environ["PROGRAM"], "-w1", "--reports=r.xml", "--report-name={name}"],
-                         input=json.dumps({"tests": tests}).encode(), capture_output=True, timeout=120)
+    ran = run({"tests": tests}, 1, "--reports=r.xml", "--report-name={name}")
     if elements is None:
-        assert (ran.returncode, ran.stdout) == (1, b"") and b"r.xml" in ran.stderr, report
+        assert (ran.exit_code, ran.stdout) == (1, "") and "r.xml" in ran.stderr, report
     else:
         counts = f"cases: {len(cases)}, unmatched: {len(cases) - len(tests)},"
-        assert ran.returncode == 0 and counts in ran.stderr.decode(), (report, ran.stderr)
+        assert ran.exit_code == 0 and counts in ran.stderr, (report, ran.stderr)
