@@ -1,11 +1,7 @@
 #!/usr/bin/env python3
 """Plans suites whose fixtures form a grid, and compares each plan with one made by hand."""
-import json
-import random
-from concurrent.futures import ThreadPoolExecutor
-
+from by_hand import expect_drawn_within, expect_within
 from model import shard_ms
-from program import plan_json
 
 
 def make_grid(rows, columns, setup_ms=lambda side, at: 10_000, test_ms=lambda i, j: [100] * 20):
@@ -51,23 +47,18 @@ def draw_grid(rng):
                      lambda i, j: [1 + int(usual_ms * spread_test(i, j)) for _ in range(rng.randint(least, most))])
 
 
-def compare(seed):
-    """How many times as long the plan takes as the one by hand."""
-    rng = random.Random(seed)
+def draw(rng):
     (suite, cells), workers = draw_grid(rng), rng.choice([rng.randint(2, 64), rng.randint(2, 8) * rng.randint(1, 8)])
-    return json.loads(plan_json(suite, workers))["predicted_ms"] / by_hand_ms(suite, cells, workers)
+    return suite, workers, by_hand_ms(suite, cells, workers)
 
 
 for rows, columns, workers, hand_ms in [(30, 30, 25, 192_000), (20, 20, 16, 150_000), (4, 30, 21, 62_000)]:
     suite, cells = make_grid(rows, columns)
     assert by_hand_ms(suite, cells, workers) == hand_ms
-    plan_ms = json.loads(plan_json(suite, workers))["predicted_ms"]
-    assert plan_ms <= hand_ms * 1.05, f"{rows} by {columns}: {plan_ms:,} ms, and {hand_ms:,} by hand"
+    expect_within(5, suite, workers, hand_ms, f"{rows} by {columns}")
 
-# 100,000 tests.
+# By hand, each worker gets 5 by 5 cells.
 suite, cells = make_grid(50, 100)
-assert json.loads(plan_json(suite, 200))["predicted_ms"] <= 200_000 * 1.05  # 5 by 5 cells for each worker.
+expect_within(5, suite, 200, 200_000, "100,000 tests")
 
-with ThreadPoolExecutor(4) as pool:
-    slow = {seed: round(ratio, 2) for seed, ratio in enumerate(pool.map(compare, range(100))) if ratio > 1.1}
-assert not slow, f"these seeds' plans are over 10% slower than by hand: {slow}"
+expect_drawn_within(10, draw, seeds=range(100))

@@ -4,12 +4,8 @@
 A package has fixtures of its own. Its tests may also need some that the whole suite shares, and now
 and then another package's. The program isn't told about the packages, and the names don't show them.
 """
-import json
-import random
-from concurrent.futures import ThreadPoolExecutor
-
+from by_hand import expect_drawn_within
 from model import bundles_of, plain_plan_ms
-from program import plan_json
 
 
 def draw_suite(rng):
@@ -39,17 +35,10 @@ def draw_suite(rng):
     return {"fixtures": sum(packages, common), "tests": tests, "chains": []}
 
 
-def compare(seed):
-    """Says what's wrong, if the plan is more than 5% slower than the one made package by package."""
-    rng = random.Random(seed)
+def draw(rng):
     suite, workers = draw_suite(rng), rng.choice([2, 4, 8, 16, 32, 64])
-    plan_ms = json.loads(plan_json(suite, workers))["predicted_ms"]
-    plain_ms = plain_plan_ms(suite, bundles_of(suite), workers)
-    if plan_ms > plain_ms * 1.05:
-        return f"seed {seed}: {plan_ms:,} ms, where package by package takes {plain_ms:,} ms"
+    return suite, workers, plain_plan_ms(suite, bundles_of(suite), workers)
 
 
 # In suite 391, nearly every test needs fixtures that are far slower than its package's own.
-with ThreadPoolExecutor(4) as pool:
-    failures = [failure for failure in pool.map(compare, [*range(120), 391]) if failure]
-assert not failures, "\n" + "\n".join(failures)
+expect_drawn_within(5, draw, seeds=[*range(120), 391])

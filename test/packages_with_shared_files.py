@@ -1,11 +1,7 @@
 #!/usr/bin/env python3
-"""Plans packages that share nearly free fixtures, and compares each plan with one made by hand."""
-import json
-import random
-from concurrent.futures import ThreadPoolExecutor
-
+"""Plans packages that share nearly free data files, and compares each plan with one made by hand."""
+from by_hand import expect_drawn_within, expect_within
 from model import shard_ms
-from program import plan_json
 
 
 def make_packages(sizes, file_ms, own_ms=8000, common_ms=(10_000,) * 4, vary=lambda ms: ms):
@@ -38,21 +34,16 @@ def draw_packages(rng):
                          [rng.choice([3000, 10_000, 30_000])] * rng.randint(0, 6), vary)
 
 
-def compare(seed):
-    """How many times as long the plan takes as the one by hand."""
-    rng = random.Random(seed)
+def draw(rng):
     suite, packages = draw_packages(rng)
     count = len(packages)
     workers = rng.choice([count, count, count, count + 1, count * 2, max(count // 2, 2), rng.randint(2, 40)])
-    return json.loads(plan_json(suite, workers))["predicted_ms"] / by_hand_ms(suite, packages, workers)
+    return suite, workers, by_hand_ms(suite, packages, workers)
 
 
 for count, file_ms, hand_ms in [(8, 1, 149_000), (32, 10, 158_000)]:
     suite, packages = make_packages([1000] * count, file_ms)
     assert by_hand_ms(suite, packages, count) == hand_ms
-    plan_ms = json.loads(plan_json(suite, count))["predicted_ms"]
-    assert plan_ms <= hand_ms * 1.05, f"{count} packages: {plan_ms:,} ms, and {hand_ms:,} by hand"
+    expect_within(5, suite, count, hand_ms, f"{count} packages")
 
-with ThreadPoolExecutor(4) as pool:
-    slow = {seed: round(ratio, 2) for seed, ratio in enumerate(pool.map(compare, range(60))) if ratio > 1.1}
-assert not slow, f"these seeds' plans are over 10% slower than by hand: {slow}"
+expect_drawn_within(10, draw, seeds=range(60))
