@@ -1,5 +1,6 @@
 #!/usr/bin/env python3
-"""Tries links in folders of reports on a real disk, where the runtime may add messages of its own."""
+"""Tries links and other odd entries in folders of reports. It uses a real disk, where the runtime may
+add messages of its own."""
 import os
 import random
 import tempfile
@@ -81,6 +82,22 @@ link(os.fsdecode(b"bytes/1/\xff"), "..")
 link("bytes/a", os.fsdecode(b"1/\xff/.."))
 expect(read("bytes"), refusal("bytes/a"))
 
+# Files whose names end in .xml are read, and so are links to files. Nothing else is.
+start_afresh("runs/.hidden/folder.xml/r.xml", "runs/linked.txt", "builds/r.xml")
+Path("runs/capitals.XML").write_text("<")
+os.mkfifo("runs/pipe.xml")
+link("runs/link.xml", "linked.txt")
+link("runs/circle.xml", ".")
+link("latest", "runs")
+for place in ["runs", "runs/", "latest"]:
+    expect(read(place), plan(2))
+
+link("runs/bad.xml", "missing")
+expect(read("runs"), (2, "", 'shard-plan: "runs/bad.xml": no such file or folder\n'))
+os.remove("runs/bad.xml")
+link("runs/bad.xml", "../builds/r.xml")
+expect(read("runs"), refusal("runs/bad.xml"))
+
 
 def leads_out(name):
     """Asks Python where each step of the link's target ends up."""
@@ -102,7 +119,7 @@ for _ in range(400):
             expected = refusal(name)
             break
         if name.endswith(".xml") and not os.path.exists(name):
-            os.remove(name)  # That's a report that can't be read, which reports.py tries.
+            os.remove(name)  # That's a report that can't be read, which is tried above.
         elif not os.path.exists(name):
             continue  # A later link isn't led through a broken one, which could make a circle.
         steps += [base, base]

@@ -3,7 +3,6 @@
 The output has to be the same, however the reports are ordered, named or repeated. With --failed-first,
 only the order within a shard may differ, by the failures that Python reads."""
 import json
-import os
 import random
 import time
 from decimal import ROUND_HALF_UP, Decimal
@@ -131,22 +130,3 @@ typed_run = run(typed, WORKERS, "--json")
 expect_plan(ran, typed_run, line)
 ran = run(suite, WORKERS, "--json", "--reports", "large", "--failed-first")
 expect_order(ran, failed_first(typed_run.stdout, suite, failures), line)
-
-# A folder may hold more than files.
-suite = {"tests": []}
-os.makedirs("odd/.hidden/folder.xml")
-Path("odd/.hidden/folder.xml/r.xml").write_text("<testsuite/>")
-Path("odd/linked.txt").write_text("<testsuites/>")
-Path("odd/capitals.XML").write_text("<")
-os.symlink("linked.txt", "odd/link.xml")
-os.symlink(".", "odd/circle.xml")
-os.mkfifo("odd/pipe.xml")
-os.symlink("odd", "latest")
-for place in ["odd", "odd/", "latest"]:
-    ran = run(suite, WORKERS, "--reports", place)
-    assert ran.exit_code == 0 and "reports: 2," in ran.stderr, ran.stderr
-for target in ["missing", "../large/build 0/10.xml"]:
-    os.symlink(target, "odd/bad.xml")
-    ran = run(suite, WORKERS, "--reports", "odd")
-    assert (ran.exit_code, ran.stdout) == (2, "") and "bad.xml" in ran.stderr, ran.stderr
-    os.remove("odd/bad.xml")
