@@ -1,5 +1,6 @@
 // Finds two kinds of fixture that cut across each other, such as browsers and modules. They're the
 // rows and the columns of a grid, in which each bundle has a cell.
+import ./indexes { is_less, range_of }
 import ./workload { Workload }
 
 // A row or a column: its fixture's setup, and the time of the bundles in it.
@@ -10,7 +11,7 @@ pub data Axis { lines: List<Line>, line_of: List<Size> }
 
 // The two kinds that have the most setup to spare by dividing their fixtures among the hands.
 pub fn find(work: Workload) -> (Axis, Axis)? {
-  users = users_of(work)
+  users = work.users()
   kinds = kinds_of(work, users).filter(kind => kind.size > 1).sorted_by(kind => {
     setups = kind.map(fixture => work.setup_ms[fixture])
     (setups.max() else never) - setups.sum()
@@ -18,16 +19,6 @@ pub fn find(work: Workload) -> (Axis, Axis)? {
 
   [first, second, ..] = kinds else return none
   (Axis(work, first, users), Axis(work, second, users))
-}
-
-// For each fixture, the bundles that need it.
-fn users_of(work: Workload) -> List<List<Size>> {
-  var users = List.filled(work.setup_ms.size, List<Size>())
-  for number, bundle in work.bundles {
-    for fixture in bundle.fixtures { users[fixture].push(number) }
-  }
-
-  users
 }
 
 // Sorts fixtures into kinds, so that no bundle needs two of a kind. Each joins the first kind that
@@ -52,21 +43,21 @@ fn kinds_of(work: Workload, users: [List<Size>]) -> List<List<Size>> {
 // row and a column whose cell is empty could pass for one kind. The rarest go first, since one
 // that's needed all over the suite says nothing about its neighbors.
 fn neighbors_first(work: Workload, users: [List<Size>]) -> List<Size> {
-  var order = List<Size>(), reached = Heap<(Size, Size)>()
+  var order = List<Size>()
+  var reached = Heap<(Size, Size)>()  // Each is a count of users, and their fixture.
   var is_reached = List.filled(users.size, false), is_seen = List.filled(work.bundles.size, false)
-  fixtures = List.filled_by(users.size, fixture => Size(fixture))
-  for start in fixtures.sorted_by(fixture => users[fixture].size) {
+  for start in range_of(users.size).sorted_by(fixture => users[fixture].size) {
     if is_reached[start] or users[start].is_empty() { continue }
 
     is_reached[start] = true
-    reached.push((users[start].size, start), is_rarer)
-    while reached.pop(is_rarer) is some((_, fixture)) {
+    reached.push((users[start].size, start), is_less)
+    while reached.pop(is_less) is some((_, fixture)) {
       order.push(fixture)
       for user in users[fixture] {
         if replace(edit is_seen[user], true) { continue }
         for other in work.bundles[user].fixtures {
           if not replace(edit is_reached[other], true) {
-            reached.push((users[other].size, other), is_rarer)
+            reached.push((users[other].size, other), is_less)
           }
         }
       }
@@ -75,8 +66,6 @@ fn neighbors_first(work: Workload, users: [List<Size>]) -> List<Size> {
 
   order
 }
-
-fn is_rarer(a: (Size, Size), b: (Size, Size)) -> Bool { a < b }
 
 fn Axis.new(work: Workload, kind: [Size], users: [List<Size>]) -> Axis {
   var lines = kind.map(fixture => Line { setup_ms: work.setup_ms[fixture] })

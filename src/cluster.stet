@@ -1,4 +1,5 @@
 // Finds which fixtures go together, as one package's do, from the bundles that need them.
+import ./indexes { range_of }
 import ./workload { Workload }
 
 // Both lists are indexed by fixture. Fixtures that go together have positions next to each other.
@@ -18,14 +19,10 @@ pub fn Clusters.ranks(self, fixtures: [Size]) -> List<Int> {
 // of them each has a smaller share of the setup, and it's also less likely that one shard can take
 // them all. So a database that's needed everywhere weighs little, though it's slow.
 fn weigh(work: Workload) -> List<F64> {
-  var users = List.filled(work.setup_ms.size, 0)
-  for bundle in work.bundles {
-    for fixture in bundle.fixtures { users[fixture] += 1 }
-  }
-
+  users = work.users()
   List.filled_by(users.size, fixture => {
-    if users[fixture] == 0 { return 0.0 }
-    F64(work.setup_ms[fixture]) / F64(users[fixture]) / F64(users[fixture])
+    count = users[fixture].size
+    if count == 0 { 0.0 } else { F64(work.setup_ms[fixture]) / F64(count) / F64(count) }
   })
 }
 
@@ -48,7 +45,7 @@ fn strongest_links(work: Workload, weights: [F64]) -> List<(Size, Size)> {
 // later link can't part what the earlier ones joined.
 fn line_up(fixture_count: Size, links: [(Size, Size)]) -> List<Int> {
   var lines: List<List<Size>> = List.filled_by(fixture_count, fixture => [Size(fixture)])
-  var line_of = List.filled_by(fixture_count, fixture => Size(fixture))
+  var line_of = range_of(fixture_count)
   for (a, b) in links {
     var longer = line_of[a], shorter = line_of[b]
     if longer == shorter { continue }

@@ -1,5 +1,6 @@
 // Deals bundles to shards in one pass, sharing fixtures for as long as a shard has room.
 import ./cluster { Clusters }
+import ./indexes { range_of }
 import ./workload { Bundle, Hand, Workload }
 
 // Where a bundle goes if its fixtures have to be set up, and that costs the same on several hands.
@@ -98,7 +99,7 @@ pub fn first_deal(work: Workload, hand_count: Size) -> List<Hand> {
   require hand_count >= 1
   claim result.size == hand_count
 
-  everything = List.filled_by(work.bundles.size, number => Size(number))
+  everything = range_of(work.bundles.size)
   floor_ms = work.floor_ms(hand_count)
   longest_first = arrange(work, everything, large_ms: -1, slowest_first)
   var best = deal(work, longest_first, hand_count, floor_ms, :spread)

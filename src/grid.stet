@@ -1,6 +1,7 @@
 // Deals a grid of fixtures in rectangles, so that each hand sets up only a few rows and columns.
 // Dealing a bundle at a time can't find those, since it fills a whole row before it starts another.
 import ./axes { Axis }
+import ./indexes { is_less, range_of }
 import ./workload { Hand, Workload }
 
 // About how many bundles may be put in order, each way around. A small grid gets more tries, since
@@ -74,20 +75,16 @@ fn largest_share(axis: Axis, parts: Size) -> F64 {
 
 // Returns each line's part. The longest line goes first, and each goes to the shortest part.
 fn divide(line_ms: [Int], parts: Size) -> List<Size> {
-  var shortest = Heap.of(List.filled_by(parts, part => (0, Size(part))), is_shorter)
+  var shortest = Heap.of(List.filled_by(parts, part => (0, Size(part))), is_less)
   var part_of = List<Size>.filled(line_ms.size, 0)
   for line in range_of(line_ms.size).sorted_by(line => -line_ms[line]) {
-    (ms, part) = shortest.pop(is_shorter) else never
+    (ms, part) = shortest.pop(is_less) else never
     part_of[line] = part
-    shortest.push((ms + line_ms[line], part), is_shorter)
+    shortest.push((ms + line_ms[line], part), is_less)
   }
 
   part_of
 }
-
-fn is_shorter(a: (Int, Size), b: (Int, Size)) -> Bool { a < b }
-
-fn range_of(count: Size) -> List<Size> { List.filled_by(count, at => Size(at)) }
 
 // Replaces `best` if cutting this order into runs is faster. It finds the fastest runs there are,
 // so they're no slower than the rectangles that the order was made from.

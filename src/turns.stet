@@ -1,6 +1,8 @@
 // Puts numbered tests in an order that lets each run after those that it waits for.
 part proofs/turns
 
+import ./indexes { is_less, range_of }
+
 // Each of these waits for the next, and the last is the first again.
 pub data Circle { tests: List<Size> }
 
@@ -50,7 +52,7 @@ fn take_turns(waits_for: [List<Size>]) -> List<Size?> {
   // How many of a test's waits are known to be over.
   var met = List<Size>.filled(waits_for.size, 0)
   var ready = Heap<Size>(), following: Size? = none
-  everything = List.filled_by(waits_for.size, test => Size(test))
+  everything = range_of(waits_for.size)
 
   push_all(edit ready, ready_among(everything, turn_of, waits_for, edit met))
   loop {
@@ -78,7 +80,7 @@ fn take_turns(waits_for: [List<Size>]) -> List<Size?> {
       }
     }
 
-    test = following else ready.pop(is_lower) else break
+    test = following else ready.pop(is_less) else break
     prove is_ready(test, turn_of, waits_for)
 
     // A test that followed another straight away was left in the heap.
@@ -106,14 +108,12 @@ fn take_turns(waits_for: [List<Size>]) -> List<Size?> {
   turn_of
 }
 
-fn is_lower(a: Size, b: Size) -> Bool { a < b }
-
 fn push_all(edit ready: Heap<Size>, tests: [Size]) {
   claim every test: Size {
     ready.items().has(test) == ((old ready).items().has(test) or tests.has(test))
   }
 
-  for test in tests { ready.push(test, is_lower) }
+  for test in tests { ready.push(test, is_less) }
 }
 
 // For each test, those that wait for it.

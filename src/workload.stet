@@ -90,6 +90,16 @@ pub fn Workload.alone_ms(self, bundle: Bundle) -> Int {
   bundle.ms + bundle.fixtures.sum(fixture => @setup_ms[fixture])
 }
 
+// For each fixture, the bundles that need it.
+pub fn Workload.users(self) -> List<List<Size>> {
+  var users = List.filled(@setup_ms.size, List<Size>())
+  for number, bundle in @bundles {
+    for fixture in bundle.fixtures { users[fixture].push(number) }
+  }
+
+  users
+}
+
 // No plan can be faster than this: the longest bundle has to run somewhere, and the workers have to
 // get through every test, and every fixture that's needed, at least once.
 pub fn Workload.floor_ms(self, workers: Int) -> Int {

@@ -14,6 +14,10 @@ test "a bundle has its tests' time, and each of their fixtures once" {
   }
 }
 
+test "a fixture's users are the bundles that need it" {
+  expect Workload(Suite(input.parse(suite_json))).users() == [[0], [0], []]
+}
+
 test "the floor is the longest bundle or an even share, whichever is more" {
   work = Workload(Suite(input.parse(suite_json)))
   expect work.floor_ms(1) == 155
