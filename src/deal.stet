@@ -3,6 +3,16 @@ import ./cluster { Clusters }
 import ./indexes { range_of }
 import ./workload { Bundle, Hand, Workload }
 
+// In a first deal, a bundle is large if fewer than this many of it would fill an evenly loaded
+// hand.
+// It's a rule of thumb: such a bundle is hard to fit in late, and a smaller one does better beside
+// the others that need its fixtures.
+const large_per_hand = 4
+
+// The search for a target stops when it's known to within one part in this many, or about 0.4%.
+// Each halving costs a whole deal, and refining makes the small gains more cheaply.
+const target_precision = 256
+
 // Where a bundle goes if its fixtures have to be set up, and that costs the same on several hands.
 pub type Style =
   | spread  // To the emptiest, which keeps unrelated fixtures apart.
@@ -101,32 +111,37 @@ pub fn first_deal(work: Workload, hand_count: Size) -> List<Hand> {
 
   everything = range_of(work.bundles.size)
   floor_ms = work.floor_ms(hand_count)
-  longest_first = arrange(work, everything, large_ms: -1, slowest_first)
+  longest_first = everything.sorted_by(number => -work.alone_ms(work.bundles[number]))
   var best = deal(work, longest_first, hand_count, floor_ms, :spread)
 
-  by_fixtures = arrange(work, everything, large_ms: floor_ms / 4, slowest_first)
-  try_targets(work, by_fixtures, :spread, edit best)
+  large_ms = floor_ms / large_per_hand
+  by_fixtures = arrange(work, everything, large_ms, workload.ranks_by_setup)
+  try_targets(work, by_fixtures, hand_count, :spread, edit best)
 
   // If the slowest fixtures are needed all over the suite, that order scatters each package's
   // tests.
   clusters = Clusters(work)
-  by_clusters = arrange(work, everything, large_ms: floor_ms / 4, each => clusters.ranks(each))
-  try_targets(work, by_clusters, :pack, edit best)
+  by_clusters = arrange(work, everything, large_ms, fixtures => clusters.ranks(fixtures))
+  try_targets(work, by_clusters, hand_count, :pack, edit best)
   best
 }
 
-fn slowest_first(fixtures: [Size]) -> List<Int> { fixtures.map(fixture => Int(fixture)) }
-
 // Replaces `best` if a deal in this order is faster. A low target spreads the tests and repeats
 // their fixtures, and a high one does the opposite, so this bisects for the lowest that's met.
-fn try_targets(work: Workload, order: [Size], style: Style, edit best: List<Hand>) {
-  require best.size >= 1
+fn try_targets(
+  work: Workload,
+  order: [Size],
+  hand_count: Size,
+  style: Style,
+  edit best: List<Hand>,
+) {
+  require hand_count >= 1, best.size == hand_count
   claim best.size == old best.size
 
-  var low_ms = work.floor_ms(best.size), high_ms = workload.slowest_ms(best)
-  while (high_ms - low_ms) * 256 > high_ms {
+  var low_ms = work.floor_ms(hand_count), high_ms = workload.slowest_ms(best)
+  while (high_ms - low_ms) * target_precision > high_ms {
     target_ms = (low_ms + high_ms) / 2
-    hands = deal(work, order, best.size, target_ms, style)
+    hands = deal(work, order, hand_count, target_ms, style)
     ms = workload.slowest_ms(hands)
     if ms > target_ms { low_ms = target_ms + 1 }
     high_ms = min(high_ms, ms)

@@ -1,5 +1,9 @@
 // Deals a grid of fixtures in rectangles, so that each hand sets up only a few rows and columns.
 // Dealing a bundle at a time can't find those, since it fills a whole row before it starts another.
+//
+// This also handles packages whose tests need nearly free fixtures that other packages share, such
+// as data files. The packages' fixtures are then the rows and the files the columns. Repeating a
+// column costs so little that the likeliest cuts part as few packages as they can.
 import ./axes { Axis }
 import ./indexes { is_less, range_of }
 import ./workload { Hand, Workload }
@@ -12,15 +16,15 @@ const effort = 200_000
 data Cut { bands: Size, groups: Size }
 
 // Replaces `best` if a deal in rectangles is faster.
-pub fn try_rectangles(work: Workload, edit best: List<Hand>) {
+pub fn try_rectangles(work: Workload, hand_count: Size, edit best: List<Hand>) {
   (rows, columns) = axes.find(work) else return
-  try_cuts(work, rows, columns, edit best)
-  try_cuts(work, columns, rows, edit best)
+  try_cuts(work, rows, columns, hand_count, edit best)
+  try_cuts(work, columns, rows, hand_count, edit best)
 }
 
-fn try_cuts(work: Workload, rows: Axis, columns: Axis, edit best: List<Hand>) {
+fn try_cuts(work: Workload, rows: Axis, columns: Axis, hand_count: Size, edit best: List<Hand>) {
   by_column = range_of(work.bundles.size).sorted_by(at => (columns.line_of[at], rows.line_of[at]))
-  cuts = likeliest_first(rows, columns, best.size)
+  cuts = likeliest_first(rows, columns, hand_count)
   for cut in cuts.first_items(effort.ceil_div(work.bundles.size)) {
     // A row's tests are shared among its band's hands, but each of those pays for its fixture.
     band_of = divide(rows.lines.map(row => row.setup_ms + row.ms.ceil_div(cut.groups)), cut.bands)
@@ -35,7 +39,7 @@ fn try_cuts(work: Workload, rows: Axis, columns: Axis, edit best: List<Hand>) {
       order.append(if at % 2 == 0 { grouped } else { grouped.reversed() })
     }
 
-    try_order(work, order, edit best)
+    try_order(work, order, hand_count, edit best)
   }
 }
 
@@ -88,10 +92,10 @@ fn divide(line_ms: [Int], parts: Size) -> List<Size> {
 
 // Replaces `best` if cutting this order into runs is faster. It finds the fastest runs there are,
 // so they're no slower than the rectangles that the order was made from.
-fn try_order(work: Workload, order: [Size], edit best: List<Hand>) {
+fn try_order(work: Workload, order: [Size], hand_count: Size, edit best: List<Hand>) {
   var low_ms = 0, target_ms = workload.slowest_ms(best) - 1
   while low_ms <= target_ms {
-    if fill(work, order, best.size, target_ms) is some(hands) {
+    if fill(work, order, hand_count, target_ms) is some(hands) {
       best = hands
     } else {
       low_ms = target_ms + 1

@@ -21,7 +21,7 @@ fn even_grid(rows: Size, columns: Size, setup_ms: Int, cell_ms: Int) -> Workload
 fn in_rectangles(work: Workload, hand_count: Size) -> List<Hand> {
   var hands = deal.first_deal(work, 1)
   hands.grow_to(hand_count, Hand {})
-  try_rectangles(work, edit hands)
+  try_rectangles(work, hand_count, edit hands)
   expect hands.size == hand_count and is_sound(work, hands)
   hands
 }
@@ -63,7 +63,7 @@ test "a ragged grid's deal stays sound, and is only replaced by a faster one" (
 
   first = deal.first_deal(work, hand_count)
   var hands = copy first
-  try_rectangles(work, edit hands)
+  try_rectangles(work, hand_count, edit hands)
   expect hands.size == hand_count and is_sound(work, hands)
   expect hands == first or workload.slowest_ms(hands) < workload.slowest_ms(first)
 }

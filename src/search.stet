@@ -36,6 +36,6 @@ fn share(work: Workload, workers: Size) -> List<Hand> {
   refine.refine(work, edit hands, effort: min(work.bundles.size * effort_per_bundle, max_effort))
 
   // This comes last, so that it can only replace the refined deal with a faster one.
-  grid.try_rectangles(work, edit hands)
+  grid.try_rectangles(work, workers, edit hands)
   hands
 }

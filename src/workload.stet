@@ -43,6 +43,10 @@ pub fn Workload.new(suite: Suite) -> Workload {
   Workload { setup_ms: slow_fixtures.map(fixture => Int(fixture.setup_ms)), bundles }
 }
 
+// The ranks of a bundle's fixtures by their setup, slowest first. Those are just their numbers,
+// since `Workload.new` numbers fixtures from the slowest, and sorts each bundle's.
+pub fn ranks_by_setup(fixtures: [Size]) -> List<Int> { fixtures.map(fixture => Int(fixture)) }
+
 // Adds up each bundle's tests. Its fixtures are numbered as in `fixtures`, and may repeat.
 fn gather(tests: [Test], fixtures: [Fixture]) -> List<Bundle> {
   proved require fixtures.all_distinct(fixture => fixture.name)
