@@ -52,6 +52,6 @@ test "tests are blamed exactly when they take the whole time by themselves" (
   expect culprits.has(blamed.sorted())
   expect plan_for(given, given.tests.size + 1).predicted_ms == current.predicted_ms
 
-  // The report names the first of these.
+  // The text for people names the first of these.
   expect given.chains.all(chain => chain.starts_with(blamed.filter(name => chain.has(name))))
 }

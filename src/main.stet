@@ -11,7 +11,7 @@ import ./input { Input }
 import ./pattern { Pattern }
 import ./plan { Plan }
 import ./priority
-import ./report
+import ./render
 import ./report_files
 import ./suite
 import ./validity
@@ -97,10 +97,10 @@ fn output_for(source: [u8], reports: [Report], options: Options) -> Output {
     load(source, reports, options) returns loaded
       and plan_to_run(loaded, options) returns planned
       and if options.shard is some(number) {
-        report.lists_tests(result.text, planned.shards[number - 1])
+        render.lists_tests(result.text, planned.shards[number - 1])
       } else if options.json {
         advice.advise(loaded.given, planned) returns advised
-          and report.is_json_of(result.text, planned, advised)
+          and render.is_json_of(result.text, planned, advised)
       } else {
         true
       }
@@ -112,10 +112,10 @@ fn output_for(source: [u8], reports: [Report], options: Options) -> Output {
 
 fn plan_text(loaded: Loaded, options: Options) -> Text {
   planned = plan_to_run(loaded, options)
-  if options.shard is some(number) { return report.test_names(planned.shards[number - 1]) }
+  if options.shard is some(number) { return render.test_names(planned.shards[number - 1]) }
 
   advised = advice.advise(loaded.given, planned)
-  if options.json { report.json_text(planned, advised) } else { report.text(planned, advised) }
+  if options.json { render.json_text(planned, advised) } else { render.text(planned, advised) }
 }
 
 // The suite's plan, with each shard's tests in the order that the options ask for.
@@ -154,7 +154,7 @@ pub proof fn failed_first_keeps_the_advice(loaded: Loaded, options: Options) {
 }
 
 // Prints the message on standard error, with any control characters escaped, and returns the code.
-fn report_error(exit_code: u8, message: Str) -> u8 {
+fn print_failure(exit_code: u8, message: Str) -> u8 {
   io.report(exit_code, "shard-plan: {system.unquoted_line(message)}")
 }
 
@@ -176,18 +176,18 @@ fn main() -> u8 {
 
   options = cli.read<Options>("shard-plan") catch e { return cli.report(e) }
   source = io.reader_or_stdin(options.file?.path()).read_all() catch e {
-    return report_error(unreadable_input, "{e}")
+    return print_failure(unreadable_input, "{e}")
   }
 
   reports = report_files.read(options.reports) catch e {
-    return report_error(unreadable_input, match e {
+    return print_failure(unreadable_input, match e {
       io.Error(error) => "{error}"
       report_files.LinkOut(link) => link.message()
     })
   }
 
   output = output_for(source, reports, options) catch e {
-    return report_error(invalid_input, match e {
+    return print_failure(invalid_input, match e {
       json.Error(error) => "{error}"
       history.Problem(problem) => problem.message()
       suite.Problem(problem) => problem.message()
@@ -196,7 +196,7 @@ fn main() -> u8 {
   }
 
   io.with_stdout(add => add(output.text)) catch e {
-    return report_error(lost_output, "the output is incomplete: {e}")
+    return print_failure(lost_output, "the output is incomplete: {e}")
   }
 
   if not options.reports.is_empty() { io.print_error("shard-plan: {output.summary}") }
