@@ -27,7 +27,9 @@ pub data Problem { path: Text, reason: Text }
 pub fn Problem.message(self) -> Text { "\"{@path}\": {@reason}" }
 
 data SumTooLong { test: Text }
-data Refused { contents: List<u8>, reason: Text }
+
+// `at` is the report's place among those that were read.
+data Refused { at: Size, reason: Text }
 
 // Reports with identical bytes count as one.
 pub fn History.new(reports: [Report], naming: Pattern, typed: Input) -> History {
@@ -35,8 +37,11 @@ pub fn History.new(reports: [Report], naming: Pattern, typed: Input) -> History 
     counts_failures(result.failures, distinct_contents(reports), naming, typed)
   }
 
-  read_all(distinct_contents(reports), naming, typed) catch refused {
-    report = reports.first_where(each => each.contents == refused.contents) else never
+  // `read_all` isn't given the paths, which is how the proof knows that they can't change a plan.
+  // So a refused report's path is found here, as that of the first report with those bytes.
+  distinct = distinct_contents(reports)
+  read_all(distinct, naming, typed) catch refused {
+    report = reports.first_where(each => each.contents == distinct[refused.at]) else never
     fail Problem { path: report.path, reason: refused.reason }
   }
 }
@@ -71,7 +76,7 @@ fn read_all(all_contents: [List<u8>], naming: Pattern, typed: Input) -> History 
           "the cases of \"{test}\" add up to more than {input.max_ms.with_commas()} ms"
       }
 
-      fail Refused { contents, reason }
+      fail Refused { at: done, reason }
     }
   }
 
@@ -89,8 +94,9 @@ fn History.add(edit self, all_cases: [Case], names: Set<Text>) {
     }
   }
 
-  @timings.append(timings_in(all_cases, names))
-  for test in failed_in(all_cases, names) { @failures.increment(test) }
+  failed = failed_in(all_cases, names)
+  @timings.append(timings_in(all_cases, names, failed))
+  for test in failed { @failures.increment(test) }
   @report_count += 1
   @case_count += all_cases.size
   @unmatched_count += all_cases.count(case => not (case.name is some(name) and names.has(name)))
@@ -110,8 +116,10 @@ fn failed_in(all_cases: [Case], names: Set<Text>) -> Set<Text> {
   failed
 }
 
-// The timings that one report's cases give to the tests with these names.
-fn timings_in(all_cases: [Case], names: Set<Text>) -> List<Timing> {
+// The timings that one report's cases give to the tests with these names. Those that `failed` in
+// it get none.
+fn timings_in(all_cases: [Case], names: Set<Text>, failed: Set<Text>) -> List<Timing> {
+  proved require every test in names { failed.has(test) == has_failure(test, all_cases) }
   claim if succeeds { result.all_distinct(timing => timing.test) }
   claim if succeeds {
     every name: Text {
@@ -129,9 +137,8 @@ fn timings_in(all_cases: [Case], names: Set<Text>) -> List<Timing> {
     }
   }
 
-  var sums = Map<Text, i128>(), failed = Set<Text>()
+  var sums = Map<Text, i128>()
   for done, case in all_cases {
-    invariant every test: Text { failed.has(test) == has_failure(test, all_cases[..done]) }
     invariant every test: Text {
       sums.has(test) == all_cases[..done].any(each => counts_for(test, each))
     }
@@ -139,7 +146,6 @@ fn timings_in(all_cases: [Case], names: Set<Text>) -> List<Timing> {
     invariant every test: Text { (sums.get(test) else 0) == total_ms(test, all_cases[..done]) }
 
     name = case.name else continue
-    if case.has_failed { failed.add(name) }
     if not case.is_skipped and case.ms is some(ms) { sums.get_or_insert(name, 0) += ms }
   }
 

@@ -35,6 +35,10 @@ test "a timing may be up to 2^53 - 1 ms in each report" {
   expect history_of([longest.replace("'a'", "'gone'").repeat(2)]).timings.is_empty()
 }
 
+test "a refused report is named by the first path that has its bytes" {
+  expect history_of([one_second, one_second, "<z>", "", "<z>"]) fails Problem { path: "2.xml", .. }
+}
+
 test "only reports with identical bytes count as one" {
   expect history_of([one_second, one_second + " ", one_second]).timings.size == 2
 }
