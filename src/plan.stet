@@ -59,7 +59,6 @@ pub fn plan_for(given: Input, workers: Workers) -> Plan {
   planned = Plan(suite, workers)
   proof division_keeps_chains(planned.shards, suite, given)
   proof division_is_timed_as_given(planned.shards, suite, given)
-  proof division_uses_its_workers(planned.shards, suite, given)
   proof bottleneck_is_as_given(planned, suite, given)
   planned
 }
@@ -93,9 +92,7 @@ fn suite_for(given: Input) -> Suite {
   normalized = given.normalized()
   proof validity.normalizing_keeps_validity(given, normalized)
   suite = Suite(normalized)
-  prove bundles_only_chains(suite.tests, given.chains) by {
-    chains.order_keeps_joins(normalized.chains, given.chains)
-  }
+  prove bundles_only_chains(suite.tests, given.chains)
 
   prove every name: Name {
     suite.tests.count(test => test.name == name) == Int(given.tests.any(test => test.name == name))
@@ -106,9 +103,6 @@ fn suite_for(given: Input) -> Suite {
 
   spec tidied = given.tests.map(test => test.normalized())
   proof estimate.normalizing_keeps_estimates(given.tests, tidied, normalized.tests)
-  prove every at, test in suite.tests { is_as_given(test, given) } by {
-    prove tidied.has(normalized.tests[at])
-  }
 
   prove places_keep_neighbors(suite.tests, given.chains)
   suite

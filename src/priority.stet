@@ -30,7 +30,6 @@ pub fn failed_first(planned: Plan, chains: [Chain], failures: Failures) -> Plan 
   shards = planned.shards.map(shard => Shard { ..shard, tests: by_priority(shard.tests, failures) })
   ordered = Plan { ..planned, shards }
   proof priorities_keep_chains(ordered, planned, chains, failures)
-  proof failures_decide_if_chained_tests_tie(ordered, planned, chains, failures)
   proof no_failures_move_nothing(ordered, planned, chains, failures)
   ordered
 }

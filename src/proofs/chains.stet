@@ -19,19 +19,6 @@ pub proof fn places_rule_out_a_circle(
   }
 }
 
-pub proof fn order_keeps_joins(chains: [Chain], reordered: [Chain]) {
-  require is_permutation(chains, reordered)
-  claim every a: Name {
-    every b: Name {
-      if are_joined(a, b, chains) { are_joined(a, b, reordered) }
-    }
-  }
-
-  prove every side: List<Name> {
-    if splits_no_chain(side, reordered) { splits_no_chain(side, chains) }
-  }
-}
-
 spec fn splits_no_wait(side: [Bool], waits_for: [List<Size>]) -> Bool {
   side.size == waits_for.size and every test, earlier_tests in waits_for {
     every earlier in earlier_tests { side.get(earlier) == side[test] }

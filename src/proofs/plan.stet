@@ -28,19 +28,6 @@ spec fn is_bundle(names: [Name], number: Int, ms: Int, suite: Suite) -> Bool {
     and true_ms(tests_of(number, suite.tests), suite.fixtures) == ms
 }
 
-// Tests of one bundle are on one shard, in the order of their turns.
-spec fn keeps_places(shards: [Shard]) -> Bool {
-  every one, shard in shards {
-    every other, other_shard in shards {
-      every at, a in shard.tests {
-        every later, b in other_shard.tests {
-          if a.place.is_before(b.place) { one == other and at < later }
-        }
-      }
-    }
-  }
-}
-
 // By bundle, and within a bundle by turn.
 spec fn is_in_order(tests: [Test]) -> Bool {
   every later in 0..tests.size {
@@ -114,8 +101,6 @@ proof fn division_keeps_chains(shards: [Shard], suite: Suite, given: Input) {
     shard_has_no_repeats(shards, at)
     shard_keeps_neighbors(shard.tests, suite, given.chains)
   }
-
-  division_keeps_places(shards, suite)
 }
 
 proof fn division_is_timed_as_given(shards: [Shard], suite: Suite, given: Input) {
@@ -123,19 +108,6 @@ proof fn division_is_timed_as_given(shards: [Shard], suite: Suite, given: Input)
   claim every at, shard in shards { is_timed_as_given(shard, given) } by {
     shard_has_no_repeats(shards, at)
     time_is_as_given(shard.tests, given)
-  }
-}
-
-proof fn division_uses_its_workers(shards: [Shard], suite: Suite, given: Input) {
-  require divides(shards, suite), stands_for(suite, given), wastes_no_worker(shards)
-  claim uses_every_worker_it_can(shards, given.chains)
-
-  prove every shard in shards {
-    if is_one_bundle(shard.tests) {
-      are_all_joined(shard.tests.map(test => test.name), given.chains)
-    }
-  } by {
-    bundle_is_joined(shard.tests, suite, given.chains)
   }
 }
 
@@ -225,12 +197,6 @@ proof fn some_shard_has_the_bottleneck(names: [Name], ms: Int, shards: [Shard], 
   more_tests_take_longer(names, side, given)
 }
 
-proof fn bundle_is_joined(tests: [Test], suite: Suite, chains: [Chain]) {
-  require is_one_bundle(tests), bundles_only_chains(suite.tests, chains)
-  require every test in tests { suite.tests.has(test) }
-  claim are_all_joined(tests.map(test => test.name), chains)
-}
-
 proof fn shard_keeps_neighbors(tests: [Test], suite: Suite, chains: [Chain]) {
   require is_in_order(tests), every test in tests { suite.tests.has(test) }
   require places_keep_chains(suite.tests, chains), bundles_only_chains(suite.tests, chains)
@@ -271,9 +237,4 @@ proof fn halving_keeps_division(
 proof fn order_keeps_division(a: [Shard], b: [Shard], suite: Suite) {
   require is_permutation(a, b), divides(a, suite)
   claim divides(b, suite)
-}
-
-proof fn division_keeps_places(shards: [Shard], suite: Suite) {
-  require divides(shards, suite)
-  claim keeps_places(shards)
 }

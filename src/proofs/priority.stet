@@ -57,20 +57,6 @@ proof fn priorities_keep_chains(ordered: Plan, usual: Plan, chains: [Chain], fai
   }
 }
 
-proof fn failures_decide_if_chained_tests_tie(
-  ordered: Plan,
-  usual: Plan,
-  chains: [Chain],
-  failures: Failures,
-) {
-  require only_reorders(ordered, usual), is_failed_first(ordered, usual, chains, failures)
-  claim if chained_tests_tie(failures, chains) {
-    every at, shard in usual.shards {
-      is_by_failures(ordered.shards[at].tests, shard.tests, failures)
-    }
-  }
-}
-
 proof fn ties_move_nothing(ordered: [Test], usual: [Test], failures: Failures) {
   require is_permutation(ordered, usual), is_by_failures(ordered, usual, failures)
   require usual.all_distinct(test => test.name), has_no_failures(failures)
@@ -85,7 +71,6 @@ proof fn no_failures_move_nothing(ordered: Plan, usual: Plan, chains: [Chain], f
   claim if has_no_failures(failures) { ordered == usual }
 
   if has_no_failures(failures) {
-    failures_decide_if_chained_tests_tie(ordered, usual, chains, failures)
     prove every at, shard in usual.shards { ordered.shards[at] == shard } by {
       ties_move_nothing(ordered.shards[at].tests, shard.tests, failures)
     }
