@@ -48,11 +48,15 @@ fn best_split(set: Int, set_ms: [Int], other_hands: [Split]) -> Split {
 
 // How long each set of bundles takes on one shard.
 fn time_every_set(work: Workload) -> List<Int> {
+  var users = List.filled(work.setup_ms.size, 0)
+  for number, bundle in work.bundles {
+    for fixture in bundle.fixtures { users[fixture] |= 1 << number }
+  }
+
   // A cost is paid once by a set that has any of its payers.
   var cost_by_payers = Map<Int, Int>()
   for number, bundle in work.bundles { cost_by_payers[1 << number] = bundle.ms }
-  for fixture, users in work.users() {
-    payers = users.sum(number => 1 << number)
+  for fixture, payers in users {
     cost_by_payers.get_or_insert(payers, 0) += work.setup_ms[fixture]
   }
 
